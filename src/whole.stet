@@ -79,6 +79,12 @@ pub fn Whole.sign(self) -> Sign {
   @compare(Whole(0))
 }
 
+pub fn Whole.abs(self) -> Whole {
+  claim result.value() == max(@value(), -@value())
+
+  if @sign() < 0 { Whole(0).minus(self) } else { self }
+}
+
 // Writes a fraction in its lowest terms, as in "-7/2", or as "3" if it's whole.
 pub fn fraction_text(numerator: Whole, denominator: Whole) -> Text {
   require denominator.sign() > 0
