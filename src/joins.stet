@@ -1,0 +1,210 @@
+// The table of which layers may join, and what it says about segments that meet.
+part proofs/joins
+
+// A pair of layers may join only if the table lists it, even if they're the same layer.
+pub type JoinTable { partners: Map<Text, Set<Text>> = Map() }
+
+pub fn JoinTable.new() -> JoinTable {
+  claim every a: Text, b: Text { not result.may_join(a, b) }
+
+  JoinTable {}
+}
+
+pub fn JoinTable.allow(edit self, first: Str, second: Str) {
+  // That pair may now join, either way around, and nothing else has changed.
+  claim every a: Text, b: Text {
+    @may_join(a, b)
+      == ((old self).may_join(a, b) or (a == first and b == second) or (a == second and b == first))
+  }
+
+  _ = @partners.get_or_insert(first, Set()).add(second)
+}
+
+pub fn JoinTable.may_join(self, a: Str, b: Str) -> Bool { @lists(a, b) or @lists(b, a) }
+
+fn JoinTable.lists(self, first: Str, second: Str) -> Bool {
+  @partners.get(first) is some(partners) and partners.has(second)
+}
+
+// Two different segments are on layers `a` and `b`, and those may not join.
+pub spec fn JoinTable.is_conflict(self, layers: [Text], a: Str, b: Str) -> Bool {
+  not @may_join(a, b)
+    and layers.has(a)
+    and layers.has(b)
+    and (a != b or layers.count(layer => layer == a) >= 2)
+}
+
+// Takes the layer of each segment in a meeting, and returns the pairs of them that may not join,
+// once each and in order. It pairs up layers and not segments, as thousands may share a point.
+pub fn JoinTable.conflicts(self, layers: [Text]) -> List<(Text, Text)> {
+  // None goes unreported, and there are no false alarms.
+  claim every a in layers, b in layers {
+    if a <= b and @is_conflict(layers, a, b) { result.has((a, b)) }
+  }
+
+  claim every pair in result { @is_conflict(layers, pair.0, pair.1) }
+
+  names = distinct(layers)
+  var pairs = List<(Text, Text)>()
+  for i, a in names {
+    invariant every pair in pairs { @is_conflict(layers, pair.0, pair.1) }
+    invariant every done in names[..i], b in names {
+      if done <= b and @is_conflict(layers, done, b) { pairs.has((done, b)) }
+    }
+
+    for j, b in names {
+      invariant every pair in pairs { @is_conflict(layers, pair.0, pair.1) }
+      invariant every done in names[..i], other in names {
+        if done <= other and @is_conflict(layers, done, other) { pairs.has((done, other)) }
+      }
+
+      invariant every done in names[..j] {
+        if a <= done and @is_conflict(layers, a, done) { pairs.has((a, done)) }
+      }
+
+      if a > b or @may_join(a, b) { continue }
+      if a != b or layers.count(layer => layer == a) >= 2 { pairs.push((a, b)) }
+    }
+  }
+
+  pairs
+}
+
+// Takes the layer of each segment at a point, and returns the groups that join there, as positions
+// in `layers`.
+pub fn JoinTable.groups(self, layers: [Text]) -> List<List<Size>> {
+  // A segment is only ever grouped if it may join another in its group.
+  claim every group in result { @all_have_partners(layers, group) }
+
+  // Any two that may join are together.
+  claim every i, a in layers {
+    every j, b in layers {
+      if i != j and @may_join(a, b) { together(result, i, j) }
+    }
+  }
+
+  var waiting = distinct(layers), groups = List<List<Size>>()
+  while not waiting.is_empty() {
+    invariant every layer in waiting { layers.has(layer) }
+    invariant every group in groups { @all_have_partners(layers, group) }
+    invariant every i, a in layers {
+      every j, b in layers {
+        if i != j and @may_join(a, b) {
+          (waiting.has(a) and waiting.has(b)) or together(groups, i, j)
+        }
+      }
+    }
+
+    spec was_waiting = waiting
+    first = copy waiting[0]
+    family = @take_family(first, edit waiting)
+    members = positions_of(family, layers)
+    is_joined = family.size > 1 or (members.size > 1 and @may_join(first, first))
+    proof family_joins(self, layers, family, members, is_joined)
+    prove every i in 0..layers.size, j in 0..layers.size {
+      if i != j
+          and @may_join(layers[i], layers[j])
+          and was_waiting.has(layers[i])
+          and was_waiting.has(layers[j]) {
+        (waiting.has(layers[i]) and waiting.has(layers[j]))
+          or (is_joined and members.has(i) and members.has(j))
+      }
+    } by {
+      prove @may_join(layers[i], layers[j]) == @may_join(layers[j], layers[i])
+      prove if was_waiting.has(layers[i])
+          and was_waiting.has(layers[j])
+          and @may_join(layers[i], layers[j]) {
+        (waiting.has(layers[i]) and waiting.has(layers[j]))
+          or (family.has(layers[i]) and family.has(layers[j]))
+      }
+    }
+
+    spec earlier = groups
+    spec added = members
+    if is_joined { groups.push(members) }
+    prove every i in 0..layers.size, j in 0..layers.size {
+      if together(earlier, i, j) or (is_joined and added.has(i) and added.has(j)) {
+        together(groups, i, j)
+      }
+    }
+  }
+
+  groups
+}
+
+pub spec fn together(groups: [List<Size>], i: Int, j: Int) -> Bool {
+  any group in groups { group.has(i) and group.has(j) }
+}
+
+pub spec fn JoinTable.all_have_partners(self, layers: [Text], group: [Size]) -> Bool {
+  (every at in group { at < layers.size }) and every at in group {
+    any other in group { other != at and @may_join(layers[at], layers[other]) }
+  }
+}
+
+// Removes from `waiting`, and returns, `first` and the layers that a chain of allowed joins leads
+// to.
+fn JoinTable.take_family(self, first: Str, edit waiting: List<Text>) -> List<Text> {
+  claim result.size > 0 and result[0] == first
+  claim every layer in result { layer == first or (old waiting).has(layer) }
+  claim every layer in waiting { (old waiting).has(layer) and not result.has(layer) }
+  claim every layer in old waiting { waiting.has(layer) or result.has(layer) }
+  claim every a in result, b in waiting { not @may_join(a, b) }
+  claim result.size == 1 or @all_linked(result)
+
+  var family: List<Text> = [first], done = 0
+  waiting.retain(other => other != first)
+  while done < family.size {
+    invariant 0 <= done <= family.size and family.size > 0 and family[0] == first
+    invariant every layer in family { layer == first or (old waiting).has(layer) }
+    invariant every layer in waiting { (old waiting).has(layer) and not family.has(layer) }
+    invariant every layer in old waiting { waiting.has(layer) or family.has(layer) }
+    invariant every at in 0..done, b in waiting { not @may_join(family[at], b) }
+    invariant family.size == 1 or @all_linked(family)
+
+    layer = family[done]
+    family.append(waiting.filter(other => @may_join(layer, other)))
+    waiting.retain(other => not @may_join(layer, other))
+    done += 1
+  }
+
+  family
+}
+
+spec fn JoinTable.all_linked(self, family: [Text]) -> Bool {
+  every a in family {
+    any b in family { a != b and @may_join(a, b) }
+  }
+}
+
+fn positions_of(family: [Text], layers: [Text]) -> List<Size> {
+  claim every at in result { at < layers.size and family.has(layers[at]) }
+  claim every at, layer in layers {
+    if family.has(layer) { result.has(at) }
+  }
+
+  claim every i in 1..result.size { result[i - 1] < result[i] }
+
+  var positions = List<Size>()
+  for at, layer in layers {
+    invariant every done in positions { done < at and family.has(layers[done]) }
+    invariant every done in 0..at {
+      if family.has(layers[done]) { positions.has(done) }
+    }
+
+    invariant every i in 1..positions.size { positions[i - 1] < positions[i] }
+
+    if family.has(layer) { positions.push(at) }
+  }
+
+  positions
+}
+
+fn distinct(layers: [Text]) -> List<Text> {
+  claim every layer in layers { result.has(layer) }
+  claim every layer in result { layers.has(layer) }
+
+  var names = layers.sorted()
+  names.dedup()
+  names
+}
