@@ -146,7 +146,6 @@ fn Segment.point_on_line_of(self, other: Segment) -> Point {
   start_weight = other.offset(@end.point()).abs()
   end_weight = other.offset(@start.point()).abs()
   proof turn_of_average(other, @start, start_weight.value(), @end, end_weight.value())
-  proof turn_of_average(self, @start, start_weight.value(), @end, end_weight.value())
   Point {
     x: Whole(@start.x).times(start_weight).plus(Whole(@end.x).times(end_weight)),
     y: Whole(@start.y).times(start_weight).plus(Whole(@end.y).times(end_weight)),

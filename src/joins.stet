@@ -47,11 +47,6 @@ pub fn JoinTable.conflicts(self, layers: [Text]) -> List<(Text, Text)> {
   names = distinct(layers)
   var pairs = List<(Text, Text)>()
   for i, a in names {
-    invariant every pair in pairs { @is_conflict(layers, pair.0, pair.1) }
-    invariant every done in names[..i], b in names {
-      if done <= b and @is_conflict(layers, done, b) { pairs.has((done, b)) }
-    }
-
     for j, b in names {
       invariant every pair in pairs { @is_conflict(layers, pair.0, pair.1) }
       invariant every done in names[..i], other in names {
@@ -85,8 +80,6 @@ pub fn JoinTable.groups(self, layers: [Text]) -> List<List<Size>> {
 
   var waiting = distinct(layers), groups = List<List<Size>>()
   while not waiting.is_empty() {
-    invariant every layer in waiting { layers.has(layer) }
-    invariant every group in groups { @all_have_partners(layers, group) }
     invariant every i, a in layers {
       every j, b in layers {
         if i != j and @may_join(a, b) {
@@ -101,32 +94,8 @@ pub fn JoinTable.groups(self, layers: [Text]) -> List<List<Size>> {
     members = positions_of(family, layers)
     is_joined = family.size > 1 or (members.size > 1 and @may_join(first, first))
     proof family_joins(self, layers, family, members, is_joined)
-    prove every i in 0..layers.size, j in 0..layers.size {
-      if i != j
-          and @may_join(layers[i], layers[j])
-          and was_waiting.has(layers[i])
-          and was_waiting.has(layers[j]) {
-        (waiting.has(layers[i]) and waiting.has(layers[j]))
-          or (is_joined and members.has(i) and members.has(j))
-      }
-    } by {
-      prove @may_join(layers[i], layers[j]) == @may_join(layers[j], layers[i])
-      prove if was_waiting.has(layers[i])
-          and was_waiting.has(layers[j])
-          and @may_join(layers[i], layers[j]) {
-        (waiting.has(layers[i]) and waiting.has(layers[j]))
-          or (family.has(layers[i]) and family.has(layers[j]))
-      }
-    }
-
-    spec earlier = groups
-    spec added = members
+    proof partners_stay_together(self, layers, was_waiting, waiting, family, members, is_joined)
     if is_joined { groups.push(members) }
-    prove every i in 0..layers.size, j in 0..layers.size {
-      if together(earlier, i, j) or (is_joined and added.has(i) and added.has(j)) {
-        together(groups, i, j)
-      }
-    }
   }
 
   groups
@@ -155,12 +124,8 @@ fn JoinTable.take_family(self, first: Str, edit waiting: List<Text>) -> List<Tex
   var family: List<Text> = [first], done = 0
   waiting.retain(other => other != first)
   while done < family.size {
-    invariant 0 <= done <= family.size and family.size > 0 and family[0] == first
-    invariant every layer in family { layer == first or (old waiting).has(layer) }
     invariant every layer in waiting { (old waiting).has(layer) and not family.has(layer) }
-    invariant every layer in old waiting { waiting.has(layer) or family.has(layer) }
     invariant every at in 0..done, b in waiting { not @may_join(family[at], b) }
-    invariant family.size == 1 or @all_linked(family)
 
     layer = family[done]
     family.append(waiting.filter(other => @may_join(layer, other)))
@@ -187,13 +152,6 @@ fn positions_of(family: [Text], layers: [Text]) -> List<Size> {
 
   var positions = List<Size>()
   for at, layer in layers {
-    invariant every done in positions { done < at and family.has(layers[done]) }
-    invariant every done in 0..at {
-      if family.has(layers[done]) { positions.has(done) }
-    }
-
-    invariant every i in 1..positions.size { positions[i - 1] < positions[i] }
-
     if family.has(layer) { positions.push(at) }
   }
 

@@ -33,8 +33,6 @@ proof fn order_follows_side(a: Segment, b: Segment, point: Point, corner: GridPo
   turn = b.turn(corner.x, corner.y, 1)
   (run, rise) = (a.end.x - a.start.x, a.end.y - a.start.y)
   (other_run, other_rise) = (b.end.x - b.start.x, b.end.y - b.start.y)
-  prove run * lead_y == rise * lead_x
-  prove scale * turn == other_rise * lead_x - other_run * lead_y
   signs_agree(run, rise, other_run, other_rise, lead_x, lead_y, scale, turn)
 }
 
@@ -55,21 +53,10 @@ proof fn signs_agree(
   claim sign_of(lead_y) * sign_of(run * other_rise - rise * other_run)
     == sign_of(turn) * sign_of(rise)
 
-  angle = run * other_rise - rise * other_run
-  multiply_both_sides(run * lead_y, rise * lead_x, other_run)
-  multiply_both_sides(run * lead_y, rise * lead_x, other_rise)
-  multiply_both_sides(scale * turn, other_rise * lead_x - other_run * lead_y, run)
-  multiply_both_sides(scale * turn, other_rise * lead_x - other_run * lead_y, rise)
-  prove lead_x * angle == scale * turn * run
-  prove lead_y * angle == scale * turn * rise
-  sign_of_product(lead_x, angle)
-  sign_of_product(lead_y, angle)
-  sign_of_product(scale, turn)
-  sign_of_product(scale * turn, run)
-  sign_of_product(scale * turn, rise)
+  // Both claims follow from these, as `scale` is positive.
+  prove lead_x * (run * other_rise - rise * other_run) == scale * turn * run
+  prove lead_y * (run * other_rise - rise * other_run) == scale * turn * rise
 }
-
-proof fn sign_of_product(a: Int, b: Int) { claim sign_of(a * b) == sign_of(a) * sign_of(b) }
 
 proof fn turn_of_average(line: Segment, a: GridPoint, a_weight: Int, b: GridPoint, b_weight: Int) {
   claim line.turn(

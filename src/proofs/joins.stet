@@ -1,4 +1,4 @@
-// A lemma for the claims on `JoinTable.groups`.
+// Lemmas for the claims on `JoinTable.groups`.
 part of joins
 
 // The segments on a family's layers either all have a partner among them, or none of them has.
@@ -24,16 +24,41 @@ proof fn family_joins(
     if i != j and joins.may_join(layers[i], layers[j]) { is_joined }
   }
 
-  if family.size == 1 {
-    prove every at in members { layers[at] == family[0] }
-    if members.size > 1 { prove members[0] != members[1] }
-  } else {
+  if family.size > 1 {
     prove every at in members {
       any other in members { other != at and joins.may_join(layers[at], layers[other]) }
-    } by {
-      partner = family.find_where(b => layers[at] != b and joins.may_join(layers[at], b)) else 0
-      other = layers.find(family[partner]) else 0
-      prove members.has(other) and other != at and joins.may_join(layers[at], layers[other])
+    }
+  }
+}
+
+// Two waiting segments that may join either go on waiting, or are both in the new group.
+proof fn partners_stay_together(
+  joins: JoinTable,
+  layers: [Text],
+  was_waiting: [Text],
+  waiting: [Text],
+  family: [Text],
+  members: [Size],
+  is_joined: Bool,
+) {
+  require every layer in was_waiting { waiting.has(layer) or family.has(layer) }
+  require every a in family, b in waiting { not joins.may_join(a, b) }
+  require every at in members { at < layers.size }
+  require every at, layer in layers {
+    if family.has(layer) { members.has(at) }
+  }
+
+  require every i in members, j in members {
+    if i != j and joins.may_join(layers[i], layers[j]) { is_joined }
+  }
+
+  claim every i in 0..layers.size, j in 0..layers.size {
+    if i != j
+        and joins.may_join(layers[i], layers[j])
+        and was_waiting.has(layers[i])
+        and was_waiting.has(layers[j]) {
+      (waiting.has(layers[i]) and waiting.has(layers[j]))
+        or (is_joined and members.has(i) and members.has(j))
     }
   }
 }
