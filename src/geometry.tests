@@ -1,6 +1,4 @@
-fn segment(x1: Int, y1: Int, x2: Int, y2: Int) -> Segment {
-  Segment { start: GridPoint { x: x1, y: y1 }, end: GridPoint { x: x2, y: y2 } }
-}
+import ./helpers { segment }
 
 fn crossing_text(a: Segment, b: Segment) -> Text {
   (x, y) = (crossing(a, b) else return "none").coordinates()

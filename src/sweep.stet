@@ -1,0 +1,110 @@
+// A Bentley-Ottmann sweep, which stops once at each end and each crossing.
+//
+// It goes from left to right, and upward where x is the same, as if its line leaned very slightly.
+// So a vertical segment needs no special case: it's just the steepest.
+import ./geometry { Point, Segment }
+
+// What a segment does at a stop, going in the sweep's direction, however it was drawn.
+pub type Role = starts | passes | ends
+
+// A segment at a stop. Those that lie along one straight line have the same `line`.
+pub data Contact { segment: Size, role: Role, line: Size }
+
+// A point, and every segment that's on it, in order of `line` and then of `segment`.
+pub data Stop { at: Point, contacts: List<Contact> }
+
+// A point that the sweep has yet to reach. The same one may be queued many times.
+data Event { at: Point, starting: Size? = none }
+
+type Sweep {
+  segments: List<Segment>,  // Each one is turned to run forward.
+  events: Heap<Event>,
+  active: List<Size> = [],  // The segments that the sweep's line cuts, from the bottom up.
+}
+
+// Calls `visit` with each stop, in order.
+pub fn each_stop(segments: [Segment], visit: fn(Stop)) {
+  var sweep = Sweep(segments)
+  while sweep.advance() is some(stop) { visit(stop) }
+}
+
+fn is_earlier(a: Event, b: Event) -> Bool { a.at.compare(b.at) < 0 }
+
+fn Sweep.new(drawn: [Segment]) -> Sweep {
+  segments = drawn.map(segment => segment.forward())
+  var events = List<Event>()
+  for index, segment in segments {
+    events.push(Event { at: segment.start.point(), starting: index })
+    events.push(Event { at: segment.end.point() })
+  }
+
+  Sweep { segments, events: Heap.of(events, is_earlier) }
+}
+
+fn Sweep.advance(edit self) -> Stop? {
+  (at, starting) = try @pop_point()
+
+  // The active segments that are on the point are all next to each other.
+  low = @active.partition_point(index => @segments[index].side_of(at) > 0)
+  var high = low
+  while high < @active.size and @segments[@active[high]].side_of(at) == 0 { high += 1 }
+
+  // Just past the point, those that go on are stacked in order of slope.
+  contacts = @contacts_at(at, starting, @active[low..high])
+  leaving = contacts.filter(contact => contact.role != :ends).map(contact => contact.segment)
+  splice(edit @active, low, high, leaving)
+
+  @check_neighbors(low)
+  if not leaving.is_empty() { @check_neighbors(low + leaving.size) }
+  Stop { at, contacts }
+}
+
+// Takes all the events at the next point, and returns it with the segments that start there.
+fn Sweep.pop_point(edit self) -> (Point, List<Size>)? {
+  at = copy (try @events.peek()).at
+  var starting = List<Size>()
+  while @events.peek() is some(event) and event.at.compare(at) == 0 {
+    if event.starting is some(index) { starting.push(index) }
+    @events.pop(is_earlier)
+  }
+
+  (at, starting)
+}
+
+fn Sweep.contacts_at(self, at: Point, starting: [Size], arriving: [Size]) -> List<Contact> {
+  var contacts = starting.map(segment => Contact { segment, role: :starts, line: 0 })
+  for segment in arriving {
+    role: Role = if @segments[segment].end.point().compare(at) == 0 { :ends } else { :passes }
+    contacts.push(Contact { segment, role, line: 0 })
+  }
+
+  contacts.sort_with((a, b) => (@compare_slopes(a.segment, b.segment), a.segment) < (0, b.segment))
+  for i in 1..contacts.size {
+    is_new_line = @compare_slopes(contacts[i - 1].segment, contacts[i].segment) != 0
+    contacts[i].line = contacts[i - 1].line + Int(is_new_line)
+  }
+
+  contacts
+}
+
+fn Sweep.compare_slopes(self, a: Size, b: Size) -> Int { @segments[a].compare_slope(@segments[b]) }
+
+// Queues the crossing, if one lies ahead, of the active segment at `position` and the one below it.
+// A touch or an overlap needs no event of its own, since it begins at some segment's end.
+fn Sweep.check_neighbors(edit self, position: Size) {
+  if position == 0 or position == @active.size { return }
+  (lower, upper) = (@active[position - 1], @active[position])
+  is_closing_in = @compare_slopes(lower, upper) > 0
+  if is_closing_in and geometry.crossing(@segments[lower], @segments[upper]) is some(at) {
+    @events.push(Event { at }, is_earlier)
+  }
+}
+
+// Replaces items[low..high]. At a plain crossing the size stays the same, and nothing else moves.
+fn splice(edit items: List<Size>, low: Size, high: Size, others: [Size]) {
+  if others.size == high - low { return items[low..high].copy_from(others) }
+  above = items.split_off(high)
+  items.truncate(low)
+  items.extend(others)
+  items.append(above)
+}
