@@ -1,4 +1,5 @@
 import ./geometry { GridPoint, Point, Segment }
+import ./meetings { Meeting }
 
 pub fn segment(x1: Int, y1: Int, x2: Int, y2: Int) -> Segment {
   Segment { start: GridPoint { x: x1, y: y1 }, end: GridPoint { x: x2, y: y2 } }
@@ -7,4 +8,11 @@ pub fn segment(x1: Int, y1: Int, x2: Int, y2: Int) -> Segment {
 pub fn point_text(point: Point) -> Text {
   (x, y) = point.coordinates()
   "({x} {y})"
+}
+
+pub fn meeting_text(meeting: Meeting) -> Text {
+  match meeting.place {
+    :point(kind, at) => "{kind} {point_text(at)} {meeting.segments}"
+    :overlap(from, to) => "overlap {point_text(from)} {point_text(to)} {meeting.segments}"
+  }
 }

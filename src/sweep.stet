@@ -11,7 +11,8 @@ pub type Role = starts | passes | ends
 pub data Contact { segment: Size, role: Role, line: Size }
 
 // A point, and every segment that's on it, in order of `line` and then of `segment`.
-pub data Stop { at: Point, contacts: List<Contact> }
+// The point is shared by the meetings, junctions and pieces that are made there.
+pub data Stop { at: Frozen<Point>, contacts: List<Contact> }
 
 // A point that the sweep has yet to reach. The same one may be queued many times.
 data Event { at: Point, starting: Size? = none }
@@ -56,7 +57,7 @@ fn Sweep.advance(edit self) -> Stop? {
 
   @check_neighbors(low)
   if not leaving.is_empty() { @check_neighbors(low + leaving.size) }
-  Stop { at, contacts }
+  Stop { at: Frozen.of(at), contacts }
 }
 
 // Takes all the events at the next point, and returns it with the segments that start there.
