@@ -53,6 +53,8 @@ pub spec fn cross_at(a: Segment, b: Segment, point: Point) -> Bool {
   a.passes_through(point) and b.passes_through(point) and angle_between(a, b) != 0
 }
 
+pub spec fn Point.is_at(self, corner: GridPoint) -> Bool { order_against(self, corner) == 0 }
+
 pub fn GridPoint.point(self) -> Point {
   claim result.x.value() == @x and result.y.value() == @y and result.scale.value() == 1
 
@@ -97,6 +99,13 @@ pub fn Segment.side_of(self, point: Point) -> Sign {
   claim result == sign_of(@turn(point.x.value(), point.y.value(), point.scale.value()))
 
   @offset(point).sign()
+}
+
+pub fn Segment.has_inside(self, point: Point) -> Bool {
+  claim result == @passes_through(point)
+
+  from_start = point.compare(@start.point())
+  @side_of(point) == 0 and from_start != 0 and point.compare(@end.point()) == -from_start
 }
 
 // Returns 0 if the two are parallel. For forward segments, -1 means that this one has the lower

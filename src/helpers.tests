@@ -1,3 +1,4 @@
+import ./chain { Node, Piece }
 import ./geometry { GridPoint, Point, Segment }
 import ./meetings { Meeting }
 
@@ -16,3 +17,9 @@ pub fn meeting_text(meeting: Meeting) -> Text {
     :overlap(from, to) => "overlap {point_text(from)} {point_text(to)} {meeting.segments}"
   }
 }
+
+fn node_text(node: Node) -> Text {
+  if node.junction is some(id) { "{point_text(node.at)}#{id}" } else { point_text(node.at) }
+}
+
+pub fn piece_text(piece: Piece) -> Text { "{node_text(piece.from)} to {node_text(piece.to)}" }
