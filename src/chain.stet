@@ -16,11 +16,10 @@ pub type Chain {
 
 pub fn Chain.new(segment: Segment) -> Chain { Chain { segment } }
 
-// The sweep isn't proved, so the two `require` lines check each point that it found.
+// The sweep isn't proved, so this checks each point that it found.
 pub fn Chain.cut(edit self, at: Frozen<Point>, junction: Size) {
-  require @segment.has_inside(at)
-  require @cuts.is_empty() or @cuts[@cuts.size - 1].at.compare(at) < 0
-
+  if not @segment.has_inside(at) { panic("a cut is inside its segment") }
+  if @cuts.last() is some(last) and last.at.compare(at) >= 0 { panic("cuts come in order") }
   @cuts.push(Node { at, junction })
 }
 

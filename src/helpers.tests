@@ -1,5 +1,6 @@
 import ./chain { Node, Piece }
 import ./geometry { GridPoint, Point, Segment }
+import ./joins { JoinTable }
 import ./meetings { Meeting }
 
 pub fn segment(x1: Int, y1: Int, x2: Int, y2: Int) -> Segment {
@@ -23,3 +24,9 @@ fn node_text(node: Node) -> Text {
 }
 
 pub fn piece_text(piece: Piece) -> Text { "{node_text(piece.from)} to {node_text(piece.to)}" }
+
+pub fn table_of(pairs: [(Text, Text)]) -> JoinTable {
+  var joins = JoinTable()
+  for (first, second) in pairs { joins.allow(first, second) }
+  joins
+}

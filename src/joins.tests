@@ -1,8 +1,4 @@
-fn table_of(pairs: [(Text, Text)]) -> JoinTable {
-  var joins = JoinTable()
-  for (first, second) in pairs { joins.allow(first, second) }
-  joins
-}
+import ./helpers { table_of }
 
 test "a layer joins itself only if the table says so" {
   joins = table_of([("road", "road"), ("road", "path")])
