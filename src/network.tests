@@ -1,4 +1,7 @@
+import random
+import ./chain { Node }
 import ./helpers { meeting_text, piece_text, point_text, segment, table_of }
+import ./model
 
 fn stroke(layer: Str, x1: Int, y1: Int, x2: Int, y2: Int) -> Stroke {
   Stroke { segment: segment(x1, y1, x2, y2), layer }
@@ -60,4 +63,92 @@ test "two paths share a road's junction, and are still reported" {
     town([stroke("path", -1, 0, 1, 0), stroke("path", 0, -1, 0, 1), stroke("road", 0, 0, 5, 5)])
   expect network.junction_texts() == ["(0 0) [0, 1, 2]"]
   expect network.forbidden_texts() == ["crossing (0 0) [0, 1, 2] path/path"]
+}
+
+// The network in the model's words. `show` writes a point.
+fn Network.facts(self, show: fn(Point) -> Text) -> List<Text> {
+  var facts = @junctions.map(junction => "junction {show(junction.at)}{junction.segments}")
+  places = @meetings.map(meeting => match meeting.place {
+    :point(kind, at) => "{kind} {show(at)} {meeting.segments}"
+    :overlap(from, to) => "overlap {show(from)} {show(to)} {meeting.segments}"
+  })
+
+  facts.extend(places)
+  for each in @forbidden {
+    for (a, b) in each.layers { facts.push("forbidden {places[each.meeting]} {a}/{b}") }
+  }
+
+  for index, chain in @chains {
+    for k, piece in chain.pieces() {
+      (from, to) = (@node_fact(piece.from, show), @node_fact(piece.to, show))
+      facts.push("piece {k + 1} of {index}: {from} to {to}")
+    }
+  }
+
+  facts.sorted()
+}
+
+fn Network.node_fact(self, node: Node, show: fn(Point) -> Text) -> Text {
+  junction = @junctions[node.junction else return show(node.at)]
+  expect junction.at.compare(node.at) == 0
+  "{show(node.at)}{junction.segments}"
+}
+
+fn strokes_of(lines: [model.Line], place: fn(Int) -> Int) -> List<Stroke> {
+  lines.map(l => stroke(l.layer, place(l.x1), place(l.y1), place(l.x2), place(l.y2)))
+}
+
+fn expect_model(lines: List<model.Line>, allowed: List<(Text, Text)>) {
+  network = build(strokes_of(lines, n => n), table_of(allowed))
+  expect network.facts(point_text) == model.facts_of(lines, allowed)
+}
+
+// A tiny grid makes verticals, overlaps and many segments through one point common.
+type Small = Int where -2 <= it <= 2
+type Layer = road | rail | path
+data Drawn { from: (Small, Small), to: (Small, Small), layer: Layer } where from != to
+
+// The model is very slow, so these are bounded. Nine pairs can make any table of three layers.
+type Sketch = List<Drawn> where it.size <= 16
+type Pairs = List<(Layer, Layer)> where it.size <= 9
+
+fn lines_of(drawn: [Drawn]) -> List<model.Line> {
+  drawn.map(d => model.Line {
+    x1: d.from.0,
+    y1: d.from.1,
+    x2: d.to.0,
+    y2: d.to.1,
+    layer: d.layer.name,
+  })
+}
+
+fn names_of(allowed: [(Layer, Layer)]) -> List<(Text, Text)> {
+  allowed.map(((a, b)) => ("{a}", "{b}"))
+}
+
+test "matches the model on a tiny grid" (drawn: Sketch, allowed: Pairs) {
+  expect_model(lines_of(drawn), names_of(allowed))
+}
+
+test "matches the model on crowded drawings" {
+  var rng = random.new(each(0..10))
+  (width, height) = each((1, 12), (12, 1), (4, 4), (9, 9), (500, 500))
+  var lines = List<model.Line>()
+  while lines.size < 40 {
+    (x1, y1, x2, y2) = (rng.below(width), rng.below(height), rng.below(width), rng.below(height))
+    layer = "{rng.below(4)}"
+    if (x1, y1) != (x2, y2) { lines.push(model.Line { x1, y1, x2, y2, layer }) }
+  }
+
+  expect_model(lines, [("0", "0"), ("0", "1"), ("2", "1"), ("3", "3")])
+}
+
+test "a drawing that fills the 64-bit range has the same network as its miniature" (
+  drawn: Sketch,
+  allowed: Pairs,
+) {
+  rules = table_of(names_of(allowed))
+  huge = build(strokes_of(lines_of(drawn), n => n * (Int.max_value() / 2) - 1), rules)
+  small = build(strokes_of(lines_of(drawn), n => n), rules)
+  expect huge.facts(_ => "") == small.facts(_ => "")
 }

@@ -1,0 +1,141 @@
+// A slow model of the spec, which tries every pair of segments. It shares no code with the program,
+// and its arithmetic only suits small coordinates.
+
+pub data Line { x1: Int, y1: Int, x2: Int, y2: Int, layer: Text }
+
+// The point (x / w, y / w), in lowest terms.
+data Spot { x: Int, y: Int, w: Int }
+
+fn spot(x: Int, y: Int, w: Int) -> Spot {
+  common = x.gcd(y).gcd(w) * w.sign()
+  Spot { x: x / common, y: y / common, w: w / common }
+}
+
+fn fraction(top: Int, bottom: Int) -> Text {
+  common = top.gcd(bottom)
+  if common == bottom { "{top / common}" } else { "{top / common}/{bottom / common}" }
+}
+
+fn Spot.label(self) -> Text { "({fraction(@x, @w)} {fraction(@y, @w)})" }
+
+fn is_before(a: Spot, b: Spot) -> Bool { (a.x * b.w, a.y * b.w) < (b.x * a.w, b.y * a.w) }
+
+fn Line.ends(self) -> List<Spot> { [spot(@x1, @y1, 1), spot(@x2, @y2, 1)] }
+
+fn Line.holds(self, p: Spot) -> Bool {
+  (ax, ay, bx, by) = (@x1 * p.w - p.x, @y1 * p.w - p.y, @x2 * p.w - p.x, @y2 * p.w - p.y)
+  ax * by == ay * bx and ax * bx + ay * by <= 0
+}
+
+// Returns no points for a miss, the one point that the two share, or the two ends of their overlap.
+fn common_points(a: Line, b: Line) -> List<Spot> {
+  var points = List<Spot>()
+  for end in a.ends() + b.ends() { points.push_unique(end) }
+  w = (a.x1 - a.x2) * (b.y1 - b.y2) - (a.y1 - a.y2) * (b.x1 - b.x2)
+  if w != 0 {
+    (da, db) = (a.x1 * a.y2 - a.y1 * a.x2, b.x1 * b.y2 - b.y1 * b.x2)
+    x = da * (b.x1 - b.x2) - db * (a.x1 - a.x2)
+    y = da * (b.y1 - b.y2) - db * (a.y1 - a.y2)
+    points = [spot(x, y, w)]
+  }
+
+  points.filter(p => a.holds(p) and b.holds(p))
+}
+
+data Model { lines: List<Line>, allowed: List<(Text, Text)> }
+
+fn Model.may_join(self, i: Int, j: Int) -> Bool {
+  (a, b) = (@lines[i].layer, @lines[j].layer)
+  @allowed.has((a, b)) or @allowed.has((b, a))
+}
+
+fn Model.through(self, p: Spot) -> List<Int> {
+  List.filled_by(@lines.size, i => i).filter(i => @lines[i].holds(p))
+}
+
+fn Model.add_meeting(self, edit facts: Set<Text>, place: Str, segments: List<Int>) {
+  _ = facts.add("{place} {segments}")
+  for i in segments {
+    for j in segments {
+      (a, b) = (@lines[i].layer, @lines[j].layer)
+      if i != j and a <= b and not @may_join(i, j) {
+        _ = facts.add("forbidden {place} {segments} {a}/{b}")
+      }
+    }
+  }
+}
+
+// `first`, and the others on the point that a chain of allowed joins leads to.
+fn Model.joined_at(self, p: Spot, first: Int) -> List<Int> {
+  here = @through(p)
+  var members: List<Int> = [first]
+  for _ in here {
+    members = here.filter(i => members.any(j => i == j or @may_join(i, j)))
+  }
+
+  members
+}
+
+fn Model.add_overlaps(self, edit facts: Set<Text>, line: Line) {
+  var marks = List<Spot>()
+  for other in @lines {
+    points = common_points(line, other)
+    if points.size == 2 { marks.extend(points) }
+  }
+
+  marks.sort_with(is_before)
+  marks.dedup()
+  for k in 1..marks.size {
+    cover = @through(marks[k - 1]).filter(i => @lines[i].holds(marks[k]))
+    place = "overlap {marks[k - 1].label()} {marks[k].label()}"
+    if cover.size > 1 { @add_meeting(edit facts, place, cover) }
+  }
+}
+
+fn add_pieces(edit facts: Set<Text>, index: Int, line: Line, junctions: Set<(Spot, List<Int>)>) {
+  var nodes = Map.of(line.ends(), end => (end, end.label()))
+  for (p, members) in junctions {
+    if members.has(index) { nodes[p] = "{p.label()}{members}" }
+  }
+
+  var points = nodes.keys()
+  points.sort_with(is_before)
+  if points[0] != line.ends()[0] { points.reverse() }
+  labels = points.map(p => nodes.get(p) else panic("it's one of the keys"))
+  for k in 1..labels.size {
+    _ = facts.add("piece {k} of {index}: {labels[k - 1]} to {labels[k]}")
+  }
+}
+
+// Returns a line of text for each meeting, forbidden pair, junction and piece, sorted.
+pub fn facts_of(lines: List<Line>, allowed: List<(Text, Text)>) -> List<Text> {
+  model = Model { lines, allowed }
+  var facts = Set<Text>(), junctions = Set<(Spot, List<Int>)>()
+  var most_passing = Map<Spot, Int>()  // of a pair that shares only that point
+  for i, a in lines {
+    for j, b in lines[..i] {
+      points = common_points(a, b)
+      if points is [p] {
+        passing = Int(not a.ends().has(p)) + Int(not b.ends().has(p))
+        most_passing[p] = max(most_passing.get(p) else 0, passing)
+      }
+
+      if model.may_join(i, j) {
+        for each in points { _ = junctions.add((each, model.joined_at(each, i))) }
+      }
+    }
+  }
+
+  for p, passing in most_passing {
+    kind = ["shared_end", "t", "crossing"][passing]
+    model.add_meeting(edit facts, "{kind} {p.label()}", model.through(p))
+  }
+
+  for (p, members) in junctions { _ = facts.add("junction {p.label()}{members}") }
+  for index, line in lines {
+    model.add_overlaps(edit facts, line)
+    add_pieces(edit facts, index, line, junctions)
+  }
+
+  facts.keys().sorted()
+}
