@@ -1,0 +1,52 @@
+import ./helpers { segment }
+
+const header = "x1,y1,x2,y2,layer\n"
+
+fn problem_with(text: Str) -> Text {
+  _ = read_drawing(text) catch e { return "{e.line}: {e.message}" }
+  "none"
+}
+
+expect read_drawing(header).is_empty()
+
+test "a spreadsheet's export is read, with its columns in any order" {
+  text = "\u{feff}Layer, note, X1, Y1, X2, Y2\r\n\"main, old\",hi, -1 ,+2,3,4\r\n\r\n"
+  expect read_drawing(text) == [Stroke { segment: segment(-1, 2, 3, 4), layer: "main, old" }]
+}
+
+test "any segment reads back as it was written" (drawn: Segment) {
+  text = "{header}{drawn.start.x},{drawn.start.y},{drawn.end.x},{drawn.end.y},road"
+  expect read_drawing(text) == [Stroke { segment: drawn, layer: "road" }]
+}
+
+test "a bad row is refused with its line" {
+  expect problem_with("{header}0,0,1,1,a\n\n2,2,2,2,a\n") == "4: both ends are the same point"
+  expect problem_with("{header}0,0,1,1, \n") == "2: layer is blank"
+  expect problem_with("{header}0,0,1,1\n")
+    == "2: a row has a different number of cells than the header"
+  expect problem_with("{header}0,{each("1.5", "1e3", "ten", "9223372036854775808")},1,1,a\n")
+    == "2: y1 has to be a whole number that fits in 64 bits"
+}
+
+test "a missing header is refused" {
+  expect problem_with(each("", "0,0,1,2,a\n", "0,0,1,1,a\n", "x1,y1,x2,y2\n"))
+    == "1: expected a header with the columns x1,y1,x2,y2,layer and no name twice"
+  expect read_joins("road,path\n") fails Problem { line: 1, .. }
+  expect read_joins("road,road\n") fails Problem {
+    line: 1,
+    message: "expected a header with the columns layer,joins and no name twice",
+  }
+}
+
+test "a row of the table allows its pair both ways, and nothing else" {
+  rules = read_joins("layer,joins\nroad, path\n")
+  expect rules.may_join("road", "path") and rules.may_join("path", "road")
+  expect not rules.may_join("road", "road") and not rules.may_join("Road", "path")
+}
+
+test "damaged input is read or refused, and never panics" (position: u8, new_byte: u8?) {
+  var bytes = copy "{header}0,-1,2,3,\"a\"\r\n4,5,4,6,b\n".bytes
+  index = Int(position) % bytes.size
+  if new_byte is some(byte) { bytes[index] = byte } else { bytes.truncate(index) }
+  _ = problem_with(bytes.utf8_lossy())
+}
