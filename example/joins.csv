@@ -1,0 +1,4 @@
+layer,joins
+road,road
+road,path
+rail,rail

@@ -1,0 +1,107 @@
+// Writes a network as one JSON object, with each record on a line of its own.
+//
+// Segments and junctions are numbered from 1. A coordinate is a string, such as "-7/2" or "3",
+// since a JSON number can't hold a fraction, and many readers would round a large one.
+import json { Json }
+import ./chain { Piece }
+import ./meetings { Meeting }
+import ./network { Network, Stroke }
+
+type Coordinates = (Text, Text)
+
+data PieceRecord is Json {
+  segment: Int,
+  layer: Text,
+  from: Coordinates,
+  to: Coordinates,
+  from_junction: Int?,
+  to_junction: Int?,
+}
+
+data JunctionRecord is Json { id: Int, at: Coordinates, segments: List<Int> }
+
+data MeetingRecord is Json {
+  kind: Text,
+  at: Coordinates? = none,
+  from: Coordinates? = none,
+  to: Coordinates? = none,
+  segments: List<Int>,
+  layers: List<(Text, Text)>? = none,
+}
+
+pub fn write<E>(strokes: [Stroke], built: Network, add: fn([u8]) fails E) {
+  add("\{\"pieces\":[")
+  var written = 0
+  for index, each in built.chains {
+    for piece in each.pieces() {
+      add(line_for(written, json.encode(piece_record(index, strokes[index].layer, piece))))
+      written += 1
+    }
+  }
+
+  add("\n],\"junctions\":[")
+  for index, junction in built.junctions {
+    record = JunctionRecord {
+      id: index + 1,
+      at: junction.at.coordinates(),
+      segments: numbered(junction.segments),
+    }
+
+    add(line_for(index, json.encode(record)))
+  }
+
+  add("\n],\"meetings\":[")
+  for index, meeting in built.meetings {
+    add(line_for(index, json.encode(meeting_record(meeting))))
+  }
+
+  add("\n],\"forbidden\":[")
+  for index, each in built.forbidden {
+    record = MeetingRecord { ..meeting_record(built.meetings[each.meeting]), layers: each.layers }
+    add(line_for(index, json.encode(record)))
+  }
+
+  add("\n]}\n")
+}
+
+// The record at `index` in a list, after the comma that ends the one before it.
+fn line_for(index: Int, record: Str) -> Text {
+  if index == 0 { "\n{record}" } else { ",\n{record}" }
+}
+
+fn numbered(indexes: [Size]) -> List<Int> { indexes.map(index => index + 1) }
+
+fn piece_record(segment: Size, layer: Str, piece: Piece) -> PieceRecord {
+  PieceRecord {
+    segment: segment + 1,
+    layer,
+    from: piece.from.at.coordinates(),
+    to: piece.to.at.coordinates(),
+    from_junction: piece.from.junction.map(id => id + 1),
+    to_junction: piece.to.junction.map(id => id + 1),
+  }
+}
+
+fn meeting_record(meeting: Meeting) -> MeetingRecord {
+  segments = numbered(meeting.segments)
+  match meeting.place {
+    :point(kind, at) => MeetingRecord { kind: kind.name, at: at.coordinates(), segments }
+    :overlap(from, to) => MeetingRecord {
+      kind: "overlap",
+      from: from.coordinates(),
+      to: to.coordinates(),
+      segments,
+    }
+  }
+}
+
+pub fn summary(built: Network) -> Text {
+  pieces = built.chains.sum(each => each.cuts.size + 1)
+  [
+    built.chains.size.with_noun("segment", "segments"),
+    pieces.with_noun("piece", "pieces"),
+    built.junctions.size.with_noun("junction", "junctions"),
+    built.meetings.size.with_noun("meeting", "meetings"),
+    "{built.forbidden.size.with_commas()} forbidden",
+  ].join(", ")
+}
