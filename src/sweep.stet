@@ -103,9 +103,8 @@ fn Sweep.check_neighbors(edit self, position: Size) {
 
 // Replaces items[low..high]. At a plain crossing the size stays the same, and nothing else moves.
 fn splice(edit items: List<Size>, low: Size, high: Size, others: [Size]) {
-  if others.size == high - low { return items[low..high].copy_from(others) }
-  above = items.split_off(high)
-  items.truncate(low)
-  items.extend(others)
-  items.append(above)
+  reused = min(others.size, high - low)
+  items[low..low + reused].copy_from(others[..reused])
+  if low + reused < high { items.remove_range(low + reused, high) }
+  for i in reused..others.size { items.insert(low + i, others[i]) }
 }
