@@ -21,3 +21,19 @@
 5. The pieces of each segment add back up to exactly the original, with no gap, no doubling back
    and no empty piece.
 6. No meeting of layers that may not join goes unreported.
+
+## Other rules
+
+- An overlap ends wherever the set of segments that cover it changes, so three staggered segments
+  make several overlaps. A segment that crosses an overlap doesn't end it.
+- The ends of an overlap aren't also a T or a shared end. A point is a meeting only if two segments
+  have just that point in common, and only such pairs decide its kind.
+- Two segments that continue each other in a straight line have a shared end, and aren't merged.
+- Overlapping segments that may join are split at the ends of their overlap, and at each junction
+  that either has along it. Each keeps its own pieces, so duplicates aren't removed.
+- Meetings and junctions are listed from left to right, and upward where x is the same. An overlap
+  is listed at its later end, before any meeting at that point.
+- Layer names are compared exactly, with their case, once the spaces around them are dropped. A
+  blank one is refused. The table may name layers that the drawing doesn't use.
+- Columns may come in any order and any case. Other columns and blank lines are ignored.
+- The first mistake in either file stops the run, and no network is printed.
