@@ -125,6 +125,8 @@ fn JoinTable.take_family(self, first: Str, edit waiting: List<Text>) -> List<Tex
   waiting.retain(other => other != first)
   while done < family.size {
     invariant every layer in waiting { (old waiting).has(layer) and not family.has(layer) }
+
+    // A layer that's done has no partner left waiting.
     invariant every at in 0..done, b in waiting { not @may_join(family[at], b) }
 
     layer = family[done]

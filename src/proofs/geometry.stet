@@ -53,8 +53,10 @@ proof fn signs_agree(
   claim sign_of(lead_y) * sign_of(run * other_rise - rise * other_run)
     == sign_of(turn) * sign_of(rise)
 
-  // Both claims follow from these, as `scale` is positive.
+  // The first claim follows from this, as `scale` is positive.
   prove lead_x * (run * other_rise - rise * other_run) == scale * turn * run
+
+  // The second follows in the same way.
   prove lead_y * (run * other_rise - rise * other_run) == scale * turn * rise
 }
 
