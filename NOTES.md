@@ -33,6 +33,10 @@
   that either has along it. Each keeps its own pieces, so duplicates aren't removed.
 - Meetings and junctions are listed from left to right, and upward where x is the same. An overlap
   is listed at its later end, before any meeting at that point.
+- Overlaps that end at one point are listed from the lowest slope up, with a vertical one last.
+  Junctions at one point are listed by the first of their layers' names, in byte order.
+- Forbidden meetings are in the meetings' order. Each names its pairs of layers once, in byte order.
+  The segments of a meeting or a junction are in ascending order.
 - Layer names are compared exactly, with their case, once the spaces around them are dropped. A
   blank one is refused. The table may name layers that the drawing doesn't use.
 - Columns may come in any order and any case. Other columns and blank lines are ignored.

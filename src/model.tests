@@ -53,16 +53,31 @@ fn Model.through(self, p: Spot) -> List<Int> {
   List.filled_by(@lines.size, i => i).filter(i => @lines[i].holds(p))
 }
 
-fn Model.add_meeting(self, edit facts: Set<Text>, place: Str, segments: List<Int>) {
-  _ = facts.add("{place} {segments}")
+// A point meeting has the same `from` and `to`.
+data Meeting { kind: Text, from: Spot, to: Spot, segments: List<Int> }
+
+fn Meeting.label(self) -> Text {
+  place = if @from == @to { @to.label() } else { "{@from.label()} {@to.label()}" }
+  "{@kind} {place} {@segments}"
+}
+
+// Meetings go by their later end. There the overlaps come first, from the lowest slope up.
+fn is_listed_before(a: Meeting, b: Meeting) -> Bool {
+  if a.to != b.to { return is_before(a.to, b.to) }
+  if a.from == a.to or b.from == b.to { return a.from != a.to }
+  (a.to.y - a.from.y) * (b.to.x - b.from.x) < (b.to.y - b.from.y) * (a.to.x - a.from.x)
+}
+
+fn Model.conflicts(self, segments: [Int]) -> List<(Text, Text)> {
+  var pairs = Set<(Text, Text)>()
   for i in segments {
     for j in segments {
       (a, b) = (@lines[i].layer, @lines[j].layer)
-      if i != j and a <= b and not @may_join(i, j) {
-        _ = facts.add("forbidden {place} {segments} {a}/{b}")
-      }
+      if i != j and a <= b and not @may_join(i, j) { _ = pairs.add((a, b)) }
     }
   }
+
+  pairs.keys().sorted()
 }
 
 // `first`, and the others on the point that a chain of allowed joins leads to.
@@ -76,7 +91,7 @@ fn Model.joined_at(self, p: Spot, first: Int) -> List<Int> {
   members
 }
 
-fn Model.add_overlaps(self, edit facts: Set<Text>, line: Line) {
+fn Model.add_overlaps(self, edit meetings: Set<Meeting>, line: Line) {
   var marks = List<Spot>()
   for other in @lines {
     points = common_points(line, other)
@@ -87,12 +102,18 @@ fn Model.add_overlaps(self, edit facts: Set<Text>, line: Line) {
   marks.dedup()
   for k in 1..marks.size {
     cover = @through(marks[k - 1]).filter(i => @lines[i].holds(marks[k]))
-    place = "overlap {marks[k - 1].label()} {marks[k].label()}"
-    if cover.size > 1 { @add_meeting(edit facts, place, cover) }
+    if cover.size > 1 {
+      _ = meetings.add(Meeting {
+        kind: "overlap",
+        from: marks[k - 1],
+        to: marks[k],
+        segments: cover,
+      })
+    }
   }
 }
 
-fn add_pieces(edit facts: Set<Text>, index: Int, line: Line, junctions: Set<(Spot, List<Int>)>) {
+fn add_pieces(edit facts: List<Text>, index: Int, line: Line, junctions: Set<(Spot, List<Int>)>) {
   var nodes = Map.of(line.ends(), end => (end, end.label()))
   for (p, members) in junctions {
     if members.has(index) { nodes[p] = "{p.label()}{members}" }
@@ -103,14 +124,14 @@ fn add_pieces(edit facts: Set<Text>, index: Int, line: Line, junctions: Set<(Spo
   if points[0] != line.ends()[0] { points.reverse() }
   labels = points.map(p => nodes.get(p) else panic("it's one of the keys"))
   for k in 1..labels.size {
-    _ = facts.add("piece {k} of {index}: {labels[k - 1]} to {labels[k]}")
+    facts.push("piece {k} of {index}: {labels[k - 1]} to {labels[k]}")
   }
 }
 
-// Returns a line of text for each meeting, forbidden pair, junction and piece, sorted.
+// Returns a line of text for each junction, meeting, forbidden pair and piece, in NOTES.md's order.
 pub fn facts_of(lines: List<Line>, allowed: List<(Text, Text)>) -> List<Text> {
   model = Model { lines, allowed }
-  var facts = Set<Text>(), junctions = Set<(Spot, List<Int>)>()
+  var found = Set<Meeting>(), junctions = Set<(Spot, List<Int>)>()
   var most_passing = Map<Spot, Int>()  // of a pair that shares only that point
   for i, a in lines {
     for j, b in lines[..i] {
@@ -128,14 +149,25 @@ pub fn facts_of(lines: List<Line>, allowed: List<(Text, Text)>) -> List<Text> {
 
   for p, passing in most_passing {
     kind = ["shared_end", "t", "crossing"][passing]
-    model.add_meeting(edit facts, "{kind} {p.label()}", model.through(p))
+    _ = found.add(Meeting { kind, from: p, to: p, segments: model.through(p) })
   }
 
-  for (p, members) in junctions { _ = facts.add("junction {p.label()}{members}") }
-  for index, line in lines {
-    model.add_overlaps(edit facts, line)
-    add_pieces(edit facts, index, line, junctions)
+  for line in lines { model.add_overlaps(edit found, line) }
+  var meetings = found.keys()
+  meetings.sort_with(is_listed_before)
+
+  // The sort is stable, so junctions at one point stay in order of their layers' names.
+  var listed = junctions.keys().sorted_by(each => each.1.map(i => lines[i].layer).sorted())
+  listed.sort_with((a, b) => is_before(a.0, b.0))
+
+  var facts = listed.map(((p, members)) => "junction {p.label()}{members}")
+  for meeting in meetings { facts.push(meeting.label()) }
+  for meeting in meetings {
+    for (a, b) in model.conflicts(meeting.segments) {
+      facts.push("forbidden {meeting.label()} {a}/{b}")
+    }
   }
 
-  facts.keys().sorted()
+  for index, line in lines { add_pieces(edit facts, index, line, junctions) }
+  facts
 }

@@ -65,7 +65,7 @@ test "two paths share a road's junction, and are still reported" {
   expect network.forbidden_texts() == ["crossing (0 0) [0, 1, 2] path/path"]
 }
 
-// The network in the model's words. `show` writes a point.
+// The network in the model's words, and in its own order. `show` writes a point.
 fn Network.facts(self, show: fn(Point) -> Text) -> List<Text> {
   var facts = @junctions.map(junction => "junction {show(junction.at)}{junction.segments}")
   places = @meetings.map(meeting => match meeting.place {
@@ -85,7 +85,7 @@ fn Network.facts(self, show: fn(Point) -> Text) -> List<Text> {
     }
   }
 
-  facts.sorted()
+  facts
 }
 
 fn Network.node_fact(self, node: Node, show: fn(Point) -> Text) -> Text {
