@@ -2,6 +2,7 @@ import random
 import ./chain { Node }
 import ./helpers { meeting_text, piece_text, point_text, segment, table_of }
 import ./model
+import ./whole { Whole, fraction_text }
 
 fn stroke(layer: Str, x1: Int, y1: Int, x2: Int, y2: Int) -> Stroke {
   Stroke { segment: segment(x1, y1, x2, y2), layer }
@@ -143,12 +144,22 @@ test "matches the model on crowded drawings" {
   expect_model(lines, [("0", "0"), ("0", "1"), ("2", "1"), ("3", "3")])
 }
 
-test "a drawing that fills the 64-bit range has the same network as its miniature" (
+// This takes the tiny grid from Int.min_value() + 1 to within 2 of Int.max_value().
+const zoom = Int.max_value() / 2
+
+// Writes where a point of the miniature is once it has been enlarged.
+fn enlarged_text(point: Point) -> Text {
+  texts =
+    [point.x, point.y].map(n => fraction_text(n.times(Whole(zoom)).minus(point.scale), point.scale))
+  "({texts.join(" ")})"
+}
+
+test "a drawing that fills the 64-bit range has its miniature's network, enlarged" (
   drawn: Sketch,
   allowed: Pairs,
 ) {
   rules = table_of(names_of(allowed))
-  huge = build(strokes_of(lines_of(drawn), n => n * (Int.max_value() / 2) - 1), rules)
+  huge = build(strokes_of(lines_of(drawn), n => n * zoom - 1), rules)
   small = build(strokes_of(lines_of(drawn), n => n), rules)
-  expect huge.facts(_ => "") == small.facts(_ => "")
+  expect huge.facts(point_text) == small.facts(enlarged_text)
 }
