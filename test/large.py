@@ -1,13 +1,15 @@
 #!/usr/bin/env python3
 """Runs the built program on thousands of segments, and checks it with Python's exact fractions."""
 import json
+import math
 import os
 import random
 import subprocess
+from collections import defaultdict
 from fractions import Fraction
-from itertools import combinations
+from itertools import combinations, zip_longest
 
-JOINS = {("road", "road"), ("path", "road")}
+JOINS = {("road", "road"), ("path", "road"), ("pipe", "pipe")}
 
 
 def run(segments, stdout=subprocess.PIPE):
@@ -46,19 +48,109 @@ def pairs_in(meetings):
     return {pair for meeting in meetings for pair in combinations(meeting["segments"], 2)}
 
 
-def check(segments):
-    network = json.loads(run(segments).stdout)
-    meeting_pairs, forbidden_pairs, points, cuts = set(), set(), set(), set()
-    for (i, (a, b, first)), (j, (c, d, second)) in combinations(enumerate(segments, 1), 2):
+def may_join(first, second):
+    return (first, second) in JOINS or (second, first) in JOINS
+
+
+def touching_pairs(segments):
+    """Each pair of segments that meet, by their numbers, with their common points."""
+    for (i, (a, b, _)), (j, (c, d, _)) in combinations(enumerate(segments, 1), 2):
         if max(a[0], b[0]) < min(c[0], d[0]) or max(c[0], d[0]) < min(a[0], b[0]):
             continue
-        common = common_points(a, b, c, d)
-        if not common:
-            continue
+        if common := common_points(a, b, c, d):
+            yield i, j, common
+
+
+def texts(at):
+    return [str(n) for n in at]
+
+
+def overlaps_of(touching):
+    """Each stretch that the same two or more segments cover, as (from, to, their numbers)."""
+    shared, overlaps = defaultdict(dict), set()
+    for i, j, common in touching:
+        if len(common) == 2:
+            shared[i][j] = shared[j][i] = sorted(common)
+    for number, others in shared.items():
+        marks = sorted({end for ends in others.values() for end in ends})
+        for start, end in zip(marks, marks[1:]):
+            cover = [other for other, (low, high) in others.items() if low <= start and end <= high]
+            if cover:
+                overlaps.add((start, end, tuple(sorted(cover + [number]))))
+    return overlaps
+
+
+def segments_at(touching):
+    """For each point that two segments share, or where an overlap ends, every segment on it."""
+    present = defaultdict(set)
+    for i, j, common in touching:
+        for at in common:
+            present[at] |= {i, j}
+    return present
+
+
+def expected_meetings(segments, touching):
+    """The meetings' records, in the order that NOTES.md gives."""
+    present, most_passing, keyed = segments_at(touching), defaultdict(int), {}
+    for i, j, common in touching:
+        if len(common) == 1:
+            (at,) = common
+            passing = sum(at not in segments[number - 1][:2] for number in (i, j))
+            most_passing[at] = max(most_passing[at], passing)
+    for start, end, numbers in overlaps_of(touching):
+        across, up = end[0] - start[0], end[1] - start[1]
+        keyed[end, 0, Fraction(up, across) if across else math.inf] = {
+            "kind": "overlap", "from": texts(start), "to": texts(end), "segments": list(numbers),
+        }
+    for at, passing in most_passing.items():
+        kind = ["shared_end", "t", "crossing"][passing]
+        keyed[at, 1, 0] = {"kind": kind, "at": texts(at), "segments": sorted(present[at])}
+    return [keyed[key] for key in sorted(keyed)]
+
+
+def expected_forbidden(segments, meetings):
+    for meeting in meetings:
+        layers = sorted(segments[number - 1][2] for number in meeting["segments"])
+        if pairs := {pair for pair in combinations(layers, 2) if not may_join(*pair)}:
+            yield {**meeting, "layers": sorted(map(list, pairs))}
+
+
+def expected_junctions(segments, touching):
+    """The junctions' records, in the order that NOTES.md gives."""
+    layer = {number: segment[2] for number, segment in enumerate(segments, 1)}
+    present, joining, listed = segments_at(touching), set(), set()
+    for i, j, common in touching:
+        if may_join(layer[i], layer[j]):
+            joining |= {(at, i) for at in common}
+    for at, first in joining:
+        members = {first}
+        for _ in present[at]:
+            members |= {i for i in present[at] for j in members if may_join(layer[i], layer[j])}
+        listed.add((at, min(layer[i] for i in members), tuple(sorted(members))))
+    for number, (at, _, members) in enumerate(sorted(listed), 1):
+        yield {"id": number, "at": texts(at), "segments": list(members)}
+
+
+def expect_records(found, expected):
+    for record, wanted in zip_longest(found, expected):
+        assert record == wanted, f"got {record} in place of {wanted}"
+
+
+def check(segments):
+    """Checks the program's whole network, and returns its meetings."""
+    network = json.loads(run(segments).stdout)
+    touching = list(touching_pairs(segments))
+    meetings = expected_meetings(segments, touching)
+    expect_records(network["meetings"], meetings)
+    expect_records(network["forbidden"], expected_forbidden(segments, meetings))
+    expect_records(network["junctions"], expected_junctions(segments, touching))
+
+    meeting_pairs, forbidden_pairs, points, cuts = set(), set(), set(), set()
+    for i, j, common in touching:
         meeting_pairs.add((i, j))
         if len(common) == 1:
             points |= common
-        if (first, second) in JOINS or (second, first) in JOINS:
+        if may_join(segments[i - 1][2], segments[j - 1][2]):
             cuts |= {(number, p) for number in (i, j) for p in common}
         else:
             forbidden_pairs.add((i, j))
@@ -85,6 +177,7 @@ def check(segments):
                 assert at in (a, b), "a segment was cut where it has no junction"
     assert all(reached[number] == b for number, (_, b, _) in enumerate(segments, 1))
     assert not cuts, "an allowed join wasn't made"
+    return meetings
 
 
 def scatter(count, extent, reach):
@@ -97,6 +190,29 @@ def scatter(count, extent, reach):
     return segments
 
 
+def lattice(count, across, up, nudged=0.0):
+    """Segments between the points of a 24 by 24 lattice that spans most of the 64-bit range.
+
+    It's coarse, so they touch, overlap and cross several at a point. A share of their ends are
+    then moved by one, which makes near misses, and crossings that are almost at the same point.
+    """
+    rng = random.Random(2)
+
+    def place(p):
+        at = [p[0] * across[axis] + p[1] * up[axis] for axis in (0, 1)]
+        if rng.random() < nudged:
+            at[rng.randrange(2)] += rng.choice([-1, 1])
+        return tuple(at)
+
+    layers = ["road", "path", "rail", "pipe"]
+    return [(place(a), place(b), rng.choice(layers)) for a, b, _ in scatter(count, 12, 3)]
+
+
+def expect_every_kind(meetings):
+    assert {m["kind"] for m in meetings} == {"crossing", "t", "shared_end", "overlap"}
+    assert any(len(m["segments"]) > 2 and "/" in "".join(m.get("at", [])) for m in meetings)
+
+
 def expect_summary(segments, expected):
     summary = run(segments, subprocess.DEVNULL).stderr
     assert summary == expected + "\n", summary
@@ -104,6 +220,11 @@ def expect_summary(segments, expected):
 
 check(scatter(3000, 50, 4))  # This is full of touches, overlaps and verticals.
 check(scatter(2000, 2**63, 2**60))
+
+STEP = 2**63 // 12
+expect_every_kind(check(lattice(600, (STEP - 1, 0), (0, STEP - 7))))  # This has verticals.
+expect_every_kind(check(lattice(600, (STEP // 2, STEP // 3), (-STEP // 5, STEP // 2 + 1))))
+expect_every_kind(check(lattice(600, (STEP - 1, 0), (0, STEP - 7), nudged=0.2)))
 
 expect_summary(
     [((-i, -7), (i + 1, 8), "road") for i in range(10_000)],
