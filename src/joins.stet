@@ -78,6 +78,13 @@ pub fn JoinTable.groups(self, layers: [Text]) -> List<List<Size>> {
     }
   }
 
+  // No segment is in two groups, or twice in one.
+  claim are_disjoint(result)
+  claim every group in result { is_ascending(group) }
+
+  // Unrelated layers aren't merged.
+  claim every group in result { @is_one_piece(layers, group) }
+
   var waiting = distinct(layers), groups = List<List<Size>>()
   while not waiting.is_empty() {
     invariant every i, a in layers {
@@ -88,6 +95,12 @@ pub fn JoinTable.groups(self, layers: [Text]) -> List<List<Size>> {
       }
     }
 
+    invariant every group in groups, at in group {
+      at < layers.size and not waiting.has(layers[at])
+    }
+
+    invariant are_disjoint(groups)
+
     spec was_waiting = waiting
     first = copy waiting[0]
     family = @take_family(first, edit waiting)
@@ -95,6 +108,7 @@ pub fn JoinTable.groups(self, layers: [Text]) -> List<List<Size>> {
     is_joined = family.size > 1 or (members.size > 1 and @may_join(first, first))
     proof family_joins(self, layers, family, members, is_joined)
     proof partners_stay_together(self, layers, was_waiting, waiting, family, members, is_joined)
+    proof family_is_one_piece(self, layers, family, members)
     if is_joined { groups.push(members) }
   }
 
@@ -104,6 +118,28 @@ pub fn JoinTable.groups(self, layers: [Text]) -> List<List<Size>> {
 pub spec fn together(groups: [List<Size>], i: Int, j: Int) -> Bool {
   any group in groups { group.has(i) and group.has(j) }
 }
+
+pub spec fn are_disjoint(groups: [List<Size>]) -> Bool {
+  every j in 0..groups.size, i in 0..j, at in groups[i] { not groups[j].has(at) }
+}
+
+pub spec fn is_ascending(items: [Size]) -> Bool {
+  every j in 0..items.size, i in 0..j { items[i] < items[j] }
+}
+
+// However the group's layers are divided in two, a layer on one side may join one on the other.
+// That's the same as saying that a chain of allowed joins links them all.
+pub spec fn JoinTable.is_one_piece(self, layers: [Text], group: [Size]) -> Bool {
+  (every at in group { at < layers.size }) and every side: Set<Text> {
+    if any i in group, j in group { divides(side, layers[i], layers[j]) } {
+      any i in group, j in group {
+        divides(side, layers[i], layers[j]) and @may_join(layers[i], layers[j])
+      }
+    }
+  }
+}
+
+pub spec fn divides(side: Set<Text>, a: Str, b: Str) -> Bool { side.has(a) != side.has(b) }
 
 pub spec fn JoinTable.all_have_partners(self, layers: [Text], group: [Size]) -> Bool {
   (every at in group { at < layers.size }) and every at in group {
@@ -120,6 +156,7 @@ fn JoinTable.take_family(self, first: Str, edit waiting: List<Text>) -> List<Tex
   claim every layer in old waiting { waiting.has(layer) or result.has(layer) }
   claim every a in result, b in waiting { not @may_join(a, b) }
   claim result.size == 1 or @all_linked(result)
+  claim @each_joins_earlier(result)
 
   var family: List<Text> = [first], done = 0
   waiting.retain(other => other != first)
@@ -128,6 +165,8 @@ fn JoinTable.take_family(self, first: Str, edit waiting: List<Text>) -> List<Tex
 
     // A layer that's done has no partner left waiting.
     invariant every at in 0..done, b in waiting { not @may_join(family[at], b) }
+
+    invariant @each_joins_earlier(family)
 
     layer = family[done]
     family.append(waiting.filter(other => @may_join(layer, other)))
@@ -144,13 +183,19 @@ spec fn JoinTable.all_linked(self, family: [Text]) -> Bool {
   }
 }
 
+spec fn JoinTable.each_joins_earlier(self, family: [Text]) -> Bool {
+  every j in 1..family.size {
+    any i in 0..j { @may_join(family[i], family[j]) }
+  }
+}
+
 fn positions_of(family: [Text], layers: [Text]) -> List<Size> {
   claim every at in result { at < layers.size and family.has(layers[at]) }
   claim every at, layer in layers {
     if family.has(layer) { result.has(at) }
   }
 
-  claim every i in 1..result.size { result[i - 1] < result[i] }
+  claim is_ascending(result)
 
   var positions = List<Size>()
   for at, layer in layers {

@@ -62,3 +62,38 @@ proof fn partners_stay_together(
     }
   }
 }
+
+// Each layer of a family joins an earlier one, so no line can be drawn between its segments.
+proof fn family_is_one_piece(joins: JoinTable, layers: [Text], family: [Text], members: [Size]) {
+  require joins.each_joins_earlier(family)
+  require every layer in family { layers.has(layer) }
+  require every at in members { at < layers.size and family.has(layers[at]) }
+  require every at, layer in layers {
+    if family.has(layer) { members.has(at) }
+  }
+
+  claim joins.is_one_piece(layers, members)
+
+  prove every layer in family {
+    any at in members { layers[at] == layer }
+  }
+
+  prove every side: Set<Text> {
+    if any i in members, j in members { divides(side, layers[i], layers[j]) } {
+      any i in members, j in members {
+        divides(side, layers[i], layers[j]) and joins.may_join(layers[i], layers[j])
+      }
+    }
+  } by {
+    family_stays_on_one_side(joins, family, side, family.size)
+  }
+}
+
+proof fn family_stays_on_one_side(joins: JoinTable, family: [Text], side: Set<Text>, count: Int) {
+  require joins.each_joins_earlier(family), 0 <= count <= family.size
+  decreases count
+  claim (any a in family, b in family { divides(side, a, b) and joins.may_join(a, b) })
+    or every i in 0..count { not divides(side, family[0], family[i]) }
+
+  if count > 0 { family_stays_on_one_side(joins, family, side, count - 1) }
+}
