@@ -1,7 +1,7 @@
 // Exact points and segments. Nothing here is rounded, so a near miss is never taken for a meeting.
 import ./whole { Sign, Whole, sign_of }
 
-part proofs/geometry
+part proofs/geometry, proofs/order
 
 // A point with whole coordinates, such as a segment's end.
 pub data GridPoint { x: Int, y: Int }
@@ -16,13 +16,20 @@ pub data Segment { start: GridPoint, end: GridPoint }
 // The sweep's order: from left to right, and upward where x is the same. The points of any line
 // come in this order, going one way or the other along it.
 pub spec fn precedes(a: Point, b: Point) -> Bool {
+  opaque
   lead_x = b.x.value() * a.scale.value() - a.x.value() * b.scale.value()
   lead_y = b.y.value() * a.scale.value() - a.y.value() * b.scale.value()
   lead_x > 0 or (lead_x == 0 and lead_y > 0)
 }
 
+pub spec fn coincide(a: Point, b: Point) -> Bool { not precedes(a, b) and not precedes(b, a) }
+
 // Compares (x / scale, y / scale) with a grid point, in the same order.
-spec fn order_against(point: Point, corner: GridPoint) -> Int {
+pub spec fn order_against(point: Point, corner: GridPoint) -> Int {
+  opaque
+
+  claim -1 <= result <= 1
+
   lead_x = point.x.value() - corner.x * point.scale.value()
   lead_y = point.y.value() - corner.y * point.scale.value()
   if lead_x != 0 { sign_of(lead_x) } else { sign_of(lead_y) }
@@ -31,6 +38,7 @@ spec fn order_against(point: Point, corner: GridPoint) -> Int {
 // The cross product that's 0 if (x / scale, y / scale) is on the segment's line, and positive if
 // it's on the left of someone who walks from the start to the end.
 pub spec fn Segment.turn(self, x: Int, y: Int, scale: Int) -> Int {
+  opaque
   (@end.x - @start.x) * (y - @start.y * scale) - (@end.y - @start.y) * (x - @start.x * scale)
 }
 
@@ -46,6 +54,7 @@ pub spec fn Segment.passes_through(self, point: Point) -> Bool {
 
 // The cross product of two directions, which is 0 if they're parallel.
 pub spec fn angle_between(a: Segment, b: Segment) -> Int {
+  opaque
   (a.end.x - a.start.x) * (b.end.y - b.start.y) - (a.end.y - a.start.y) * (b.end.x - b.start.x)
 }
 
@@ -54,6 +63,15 @@ pub spec fn cross_at(a: Segment, b: Segment, point: Point) -> Bool {
 }
 
 pub spec fn Point.is_at(self, corner: GridPoint) -> Bool { order_against(self, corner) == 0 }
+
+pub spec fn Segment.has_end_at(self, point: Point) -> Bool {
+  point.is_at(@start) or point.is_at(@end)
+}
+
+// The point is on the segment, and may be one of its ends.
+pub spec fn Segment.holds(self, point: Point) -> Bool {
+  @has_end_at(point) or @passes_through(point)
+}
 
 pub fn GridPoint.point(self) -> Point {
   claim result.x.value() == @x and result.y.value() == @y and result.scale.value() == 1
