@@ -1,7 +1,7 @@
 // Exact points and segments. Nothing here is rounded, so a near miss is never taken for a meeting.
 import ./whole { Sign, Whole, sign_of }
 
-part proofs/geometry, proofs/order
+part proofs/geometry, proofs/order, proofs/stacking
 
 // A point with whole coordinates, such as a segment's end.
 pub data GridPoint { x: Int, y: Int }
@@ -143,6 +143,8 @@ pub fn crossing(a: Segment, b: Segment) -> Point? {
   claim if result is none {
     every point: Point { not cross_at(a, b, point) }
   }
+
+  claim if rises_through(a, b) { result is not none }
 
   if not a.is_astride(b) or not b.is_astride(a) {
     prove every point: Point { not cross_at(a, b, point) } by {
