@@ -2,8 +2,8 @@ import ./geometry { Segment }
 import ./helpers { meeting_text, segment }
 
 fn meetings_of(segments: [Segment]) -> List<Text> {
-  var finder = Finder(), found = List<Text>()
-  sweep.each_stop(segments, stop => found.append(finder.meetings_at(stop).map(meeting_text)))
+  var finder = Finder(), found = List<Text>(), scan = sweep.Sweep(segments)
+  while scan.advance() is some(stop) { found.append(finder.meetings_at(stop).map(meeting_text)) }
   found
 }
 

@@ -3,7 +3,7 @@ import ./chain { Chain }
 import ./geometry { Point, Segment }
 import ./joins { JoinTable }
 import ./meetings { Meeting }
-import ./sweep { Contact, Stop }
+import ./sweep { Contact, Sweep }
 
 // A segment of the drawing. Everything else refers to one by its position among them.
 pub data Stroke { segment: Segment, layer: Text }
@@ -22,9 +22,9 @@ pub data Network {
 
 pub fn build(strokes: [Stroke], rules: JoinTable) -> Network {
   var network = Network { chains: strokes.map(stroke => Chain(stroke.segment)) }
-  var finder = meetings.Finder()
-  sweep.each_stop(strokes.map(stroke => stroke.segment), stop => {
-    if stop.contacts.size < 2 { return }
+  var finder = meetings.Finder(), scan = Sweep(strokes.map(stroke => stroke.segment))
+  while scan.advance() is some(stop) {
+    if stop.contacts.size < 2 { continue }
 
     for meeting in finder.meetings_at(stop) {
       layers = rules.conflicts(meeting.segments.map(segment => strokes[segment].layer))
@@ -35,7 +35,7 @@ pub fn build(strokes: [Stroke], rules: JoinTable) -> Network {
       members = group.map(position => stop.contacts[position])
       if not is_mid_overlap(members) { network.add_junction(stop.at, members) }
     }
-  })
+  }
 
   network
 }

@@ -17,21 +17,15 @@ pub data Stop { at: Frozen<Point>, contacts: List<Contact> }
 // A point that the sweep has yet to reach. The same one may be queued many times.
 data Event { at: Point, starting: Size? = none }
 
-type Sweep {
+pub type Sweep {
   segments: List<Segment>,  // Each one is turned to run forward.
   events: Heap<Event>,
   active: List<Size> = [],  // The segments that the sweep's line cuts, from the bottom up.
 }
 
-// Calls `visit` with each stop, in order.
-pub fn each_stop(segments: [Segment], visit: fn(Stop)) {
-  var sweep = Sweep(segments)
-  while sweep.advance() is some(stop) { visit(stop) }
-}
-
 fn is_earlier(a: Event, b: Event) -> Bool { a.at.compare(b.at) < 0 }
 
-fn Sweep.new(drawn: [Segment]) -> Sweep {
+pub fn Sweep.new(drawn: [Segment]) -> Sweep {
   segments = drawn.map(segment => segment.forward())
   var events = List<Event>()
   for index, segment in segments {
@@ -42,7 +36,8 @@ fn Sweep.new(drawn: [Segment]) -> Sweep {
   Sweep { segments, events: Heap.of(events, is_earlier) }
 }
 
-fn Sweep.advance(edit self) -> Stop? {
+// Returns the next stop, or none once the whole drawing has been swept.
+pub fn Sweep.advance(edit self) -> Stop? {
   (at, starting) = try @pop_point()
 
   // The active segments that are on the point are all next to each other.

@@ -2,13 +2,13 @@ import ./helpers { point_text, segment }
 
 // A line for each stop. Segments along the same straight line are joined by "+".
 fn stops_of(segments: [Segment]) -> List<Text> {
-  var stops = List<Text>()
-  each_stop(segments, stop => {
+  var stops = List<Text>(), scan = Sweep(segments)
+  while scan.advance() is some(stop) {
     lines = stop.contacts
       .chunks_by(contact => contact.line)
       .map(line => line.map(contact => "{contact.segment} {contact.role}").join(" + "))
     stops.push("{point_text(stop.at)} {lines.join(", ")}")
-  })
+  }
 
   stops
 }
