@@ -145,6 +145,7 @@ pub fn crossing(a: Segment, b: Segment) -> Point? {
   }
 
   claim if rises_through(a, b) { result is not none }
+  claim if result is some(point) { point.is_bounded() }
 
   if not a.is_astride(b) or not b.is_astride(a) {
     prove every point: Point { not cross_at(a, b, point) } by {
@@ -170,10 +171,13 @@ fn Segment.is_astride(self, other: Segment) -> Bool {
 fn Segment.point_on_line_of(self, other: Segment) -> Point {
   proved require straddles(self, other)
   claim @is_in_line_with(result) and other.is_in_line_with(result)
+  claim result.is_bounded()
 
   // Each end weighs as much as the opposite end is far from the other line.
   start_weight = other.offset(@end.point()).abs()
   end_weight = other.offset(@start.point()).abs()
+  proof turn_is_bounded(other, @start)
+  proof turn_is_bounded(other, @end)
   proof turn_of_average(other, @start, start_weight.value(), @end, end_weight.value())
   Point {
     x: Whole(@start.x).times(start_weight).plus(Whole(@end.x).times(end_weight)),

@@ -4,6 +4,8 @@
 // leaves an i128. So each operation tries an i128 first, and only allocates if that overflows.
 import big
 
+part proofs/whole
+
 // A :large may hold a small number, so compare Wholes with `compare` and not with `==`.
 pub type Whole = small(i128) | large(big.Integer)
 

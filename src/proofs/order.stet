@@ -137,3 +137,29 @@ pub proof fn scale_is_ignored(segment: Segment, a: Point, b: Point) {
 pub spec fn Segment.turn_at(self, point: Point) -> Int {
   @turn(point.x.value(), point.y.value(), point.scale.value())
 }
+
+// Every end and every crossing is bounded, so comparing two of them returns.
+pub spec fn Point.is_bounded(self) -> Bool {
+  @x.is_bounded() and @y.is_bounded() and @scale.is_bounded()
+}
+
+proof fn turn_is_bounded(segment: Segment, corner: GridPoint) {
+  claim -(1 << 130) < segment.turn(corner.x, corner.y, 1) < (1 << 130)
+}
+
+pub proof fn compare_returns(a: Point, b: Point) {
+  require a.is_bounded(), b.is_bounded()
+  claim a.compare(b) returns _
+
+  whole.product_returns(a.x, b.scale)
+  whole.product_returns(b.x, a.scale)
+  whole.product_returns(a.y, b.scale)
+  whole.product_returns(b.y, a.scale)
+}
+
+pub proof fn compare_slope_returns(a: Segment, b: Segment) {
+  claim a.compare_slope(b) returns _
+
+  whole.product_returns(a.rise(), b.run())
+  whole.product_returns(b.rise(), a.run())
+}

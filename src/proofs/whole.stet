@@ -1,0 +1,34 @@
+// A heap or a sort is only proved to work if its comparison always returns, and a product of any
+// two Wholes might not fit in memory. These lemmas show that the products of bounded ones do.
+part of whole
+
+pub spec fn Whole.is_bounded(self) -> Bool { -(1 << 256) < @value() < (1 << 256) }
+
+pub proof fn product_returns(a: Whole, b: Whole) {
+  require a.is_bounded(), b.is_bounded()
+  claim a.times(b) returns _
+
+  few_limbs(a.to_big().magnitude)
+  few_limbs(b.to_big().magnitude)
+  big_product_returns(a.to_big(), b.to_big())
+}
+
+proof fn big_product_returns(a: big.Integer, b: big.Integer) {
+  require a.magnitude.limbs.size <= 4, b.magnitude.limbs.size <= 4
+  claim a.mul(b) returns _
+}
+
+proof fn few_limbs(n: big.Nat) {
+  claim if n.limbs.size > 4 { n.value() >= (1 << 256) }
+
+  if n.limbs.size > 4 {
+    top_limb_counts(n.limbs)
+    big.place_value_of_sum(8, 2 * (n.limbs.size - 5))
+    prove big.place_value(8) == (1 << 256) by { unfold big.place_value(8) 9 }
+  }
+}
+
+proof fn top_limb_counts(limbs: [u64]) {
+  require limbs.size > 0, limbs[limbs.size - 1] != 0
+  claim big.limbs_value(limbs) >= big.place_value(2 * (limbs.size - 1))
+}
