@@ -2,7 +2,9 @@
 //
 // It goes from left to right, and upward where x is the same, as if its line leaned very slightly.
 // So a vertical segment needs no special case: it's just the steepest.
-import ./geometry { Point, Segment }
+import ./geometry { Point, Segment, coincide, order_against, precedes }
+
+part proofs/queue
 
 // What a segment does at a stop, going in the sweep's direction, however it was drawn.
 pub type Role = starts | passes | ends
@@ -15,25 +17,40 @@ pub data Contact { segment: Size, role: Role, line: Size }
 pub data Stop { at: Frozen<Point>, contacts: List<Contact> }
 
 // A point that the sweep has yet to reach. The same one may be queued many times.
-data Event { at: Point, starting: Size? = none }
+type Event { at: Point, starting: Size? = none }
+  claim @at.is_bounded()
 
 pub type Sweep {
   segments: List<Segment>,  // Each one is turned to run forward.
   events: Heap<Event>,
   active: List<Size> = [],  // The segments that the sweep's line cuts, from the bottom up.
+  pub readonly reached: ProofOnly<Point>,  // The last stop.
 }
 
-fn is_earlier(a: Event, b: Event) -> Bool { a.at.compare(b.at) < 0 }
+fn is_earlier(a: Event, b: Event) -> Bool {
+  claim result == precedes(a.at, b.at)
+
+  a.at.compare(b.at) < 0
+}
 
 pub fn Sweep.new(drawn: [Segment]) -> Sweep {
+  claim all_forward(result.segments)
+  claim is_queue(result.events.items(), result.segments, result.reached)
+
   segments = drawn.map(segment => segment.forward())
   var events = List<Event>()
   for index, segment in segments {
+    invariant has_ends(events, segments[..index], geometry.far_left())
+
     events.push(Event { at: segment.start.point(), starting: index })
     events.push(Event { at: segment.end.point() })
   }
 
-  Sweep { segments, events: Heap.of(events, is_earlier) }
+  proof events_are_ordered(events)
+  spec listed = events
+  queue = Heap.of(events, is_earlier)
+  proof order_is_ignored(listed, queue.items(), segments, geometry.far_left())
+  Sweep { segments, events: queue, reached: proof_only(geometry.far_left()) }
 }
 
 // Returns the next stop, or none once the whole drawing has been swept.
@@ -57,13 +74,34 @@ pub fn Sweep.advance(edit self) -> Stop? {
 
 // Takes all the events at the next point, and returns it with the segments that start there.
 fn Sweep.pop_point(edit self) -> (Point, List<Size>)? {
-  at = copy (try @events.peek()).at
-  var starting = List<Size>()
-  while @events.peek() is some(event) and event.at.compare(at) == 0 {
-    if event.starting is some(index) { starting.push(index) }
-    @events.pop(is_earlier)
+  proved require is_queue(@events.items(), @segments, @reached)
+  claim (result is none) == (old @events.size == 0)
+  claim if result is some((at, starting)) {
+    identical(@reached, at)
+      and precedes(old @reached, at)
+      and is_queue(@events.items(), @segments, at)
+      and is_next(at, old @events.items())
+      and keeps_later(old @events.items(), @events.items(), at)
+      and are_starting(starting, @segments, at)
   }
 
+  spec queued = @events.items()
+  at = copy (try @events.peek()).at
+  var starting = List<Size>()
+  proof first_is_next(queued)
+  while @events.peek() is some(event) and event.at.compare(at) == 0 {
+    invariant is_heap(@events.items(), is_earlier)
+    invariant is_part_taken(queued, @events.items(), starting, at)
+
+    spec (left, taken) = (@events.items(), starting)
+    proof events_are_ordered(left)
+    if event.starting is some(index) { starting.push(index) }
+    @events.pop(is_earlier)
+    proof one_more_taken(queued, left, taken, @events.items(), starting, at)
+  }
+
+  proof all_taken(queued, @events.items(), starting, @segments, @reached, at)
+  @reached = proof_only(at)
   (at, starting)
 }
 

@@ -61,6 +61,7 @@ proof fn corner_as_point(point: Point, corner: GridPoint) {
 
 // Once the sweep has reached a corner, every later point is past it.
 pub proof fn corner_is_passed(from: Point, to: Point, corner: GridPoint) {
+  about order_against(from, corner), order_against(to, corner)
   claim if not precedes(to, from) { order_against(from, corner) <= order_against(to, corner) }
   claim if from.is_at(corner) and to.is_at(corner) { not precedes(from, to) }
 
