@@ -2,9 +2,9 @@
 //
 // It goes from left to right, and upward where x is the same, as if its line leaned very slightly.
 // So a vertical segment needs no special case: it's just the steepest.
-import ./geometry { Point, Segment, coincide, order_against, precedes }
+import ./geometry { Point, Segment, angle_between, coincide, order_against, precedes }
 
-part proofs/queue
+part proofs/queue, proofs/contacts
 
 // What a segment does at a stop, going in the sweep's direction, however it was drawn.
 pub type Role = starts | passes | ends
@@ -15,6 +15,34 @@ pub data Contact { segment: Size, role: Role, line: Size }
 // A point, and every segment that's on it, in order of `line` and then of `segment`.
 // The point is shared by the meetings, junctions and pieces that are made there.
 pub data Stop { at: Frozen<Point>, contacts: List<Contact> }
+
+// What a segment does at a point. It's none if the segment isn't on it.
+pub spec fn role_at(segment: Segment, point: Point) -> Role? {
+  if point.is_at(segment.forward().start) { return :starts }
+  if point.is_at(segment.forward().end) { return :ends }
+  if segment.passes_through(point) { :passes } else { none }
+}
+
+// These are all the segments on the point and no others, once each, with their roles and lines.
+pub spec fn are_contacts(contacts: [Contact], segments: [Segment], at: Point) -> Bool {
+  have_roles(contacts, segments, at)
+    and (every a in contacts, b in contacts {
+      (a.line == b.line) == (angle_between(segments[a.segment], segments[b.segment]) == 0)
+    })
+    and every j in 0..contacts.size, i in 0..j {
+      (contacts[i].line, contacts[i].segment) < (contacts[j].line, contacts[j].segment)
+    }
+}
+
+pub spec fn have_roles(contacts: [Contact], segments: [Segment], at: Point) -> Bool {
+  (every contact in contacts {
+    contact.segment < segments.size and role_at(segments[contact.segment], at) == contact.role
+  })
+    and (every i in 0..segments.size {
+      role_at(segments[i], at) is none or any contact in contacts { contact.segment == i }
+    })
+    and contacts.all_distinct(contact => contact.segment)
+}
 
 // A point that the sweep has yet to reach. The same one may be queued many times.
 type Event { at: Point, starting: Size? = none }
@@ -106,19 +134,49 @@ fn Sweep.pop_point(edit self) -> (Point, List<Size>)? {
 }
 
 fn Sweep.contacts_at(self, at: Point, starting: [Size], arriving: [Size]) -> List<Contact> {
+  proved require all_forward(@segments), are_starting(starting, @segments, at)
+  proved require are_arriving(arriving, @segments, at)
+  claim are_contacts(result, @segments, at), by_slope(result, @segments)
+
   var contacts = starting.map(segment => Contact { segment, role: :starts, line: 0 })
-  for segment in arriving {
+  for done, segment in arriving {
+    invariant contacts.map(contact => contact.segment) == starting + arriving[..done]
+    invariant every contact in contacts {
+      contact.segment < @segments.size and role_at(@segments[contact.segment], at) == contact.role
+    }
+
     role: Role = if @segments[segment].end.point().compare(at) == 0 { :ends } else { :passes }
     contacts.push(Contact { segment, role, line: 0 })
   }
 
-  contacts.sort_with((a, b) => (@compare_slopes(a.segment, b.segment), a.segment) < (0, b.segment))
+  proof all_are_listed(contacts, starting, arriving, @segments, at)
+  @sort_by_slope(edit contacts, proof_only(at))
+  spec sorted = contacts
   for i in 1..contacts.size {
+    invariant differ_in_lines(contacts, sorted)
+    invariant every k in 1..min(i, contacts.size) {
+      is_numbered_after(contacts[k - 1], contacts[k], @segments)
+    }
+
     is_new_line = @compare_slopes(contacts[i - 1].segment, contacts[i].segment) != 0
     contacts[i].line = contacts[i - 1].line + Int(is_new_line)
   }
 
+  proof lines_are_numbered(sorted, contacts, @segments, at)
   contacts
+}
+
+fn Sweep.sort_by_slope(self, edit contacts: List<Contact>, at: ProofOnly<Point>) {
+  proved require all_forward(@segments), have_roles(contacts, @segments, at)
+  claim have_roles(contacts, @segments, at), by_slope(contacts, @segments)
+
+  proof contacts_are_ordered(self, contacts)
+  contacts.sort_with((a, b) => @is_listed_before(a, b))
+  proof sorted_by_slope(self, old contacts, contacts, at)
+}
+
+fn Sweep.is_listed_before(self, a: Contact, b: Contact) -> Bool {
+  (@compare_slopes(a.segment, b.segment), a.segment) < (0, b.segment)
 }
 
 fn Sweep.compare_slopes(self, a: Size, b: Size) -> Int { @segments[a].compare_slope(@segments[b]) }
