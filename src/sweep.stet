@@ -2,9 +2,11 @@
 //
 // It goes from left to right, and upward where x is the same, as if its line leaned very slightly.
 // So a vertical segment needs no special case: it's just the steepest.
-import ./geometry { Point, Segment, angle_between, coincide, order_against, precedes }
+import ./geometry {
+  Point, Segment, angle_between, coincide, cross_at, is_below, order_against, precedes,
+}
 
-part proofs/queue, proofs/contacts
+part proofs/queue, proofs/contacts, proofs/active
 
 // What a segment does at a stop, going in the sweep's direction, however it was drawn.
 pub type Role = starts | passes | ends
@@ -44,6 +46,12 @@ pub spec fn have_roles(contacts: [Contact], segments: [Segment], at: Point) -> B
     and contacts.all_distinct(contact => contact.segment)
 }
 
+// A segment ends at the point, or two cross there.
+pub spec fn needs_stop(segments: [Segment], point: Point) -> Bool {
+  (any segment in segments { segment.has_end_at(point) })
+    or any a in segments, b in segments { cross_at(a, b, point) }
+}
+
 // A point that the sweep has yet to reach. The same one may be queued many times.
 type Event { at: Point, starting: Size? = none }
   claim @at.is_bounded()
@@ -52,6 +60,7 @@ pub type Sweep {
   segments: List<Segment>,  // Each one is turned to run forward.
   events: Heap<Event>,
   active: List<Size> = [],  // The segments that the sweep's line cuts, from the bottom up.
+  pub readonly drawn: ProofOnly<List<Segment>>,
   pub readonly reached: ProofOnly<Point>,  // The last stop.
 }
 
@@ -62,8 +71,7 @@ fn is_earlier(a: Event, b: Event) -> Bool {
 }
 
 pub fn Sweep.new(drawn: [Segment]) -> Sweep {
-  claim all_forward(result.segments)
-  claim is_queue(result.events.items(), result.segments, result.reached)
+  claim result.is_valid(), result.drawn == drawn, identical(result.reached, geometry.far_left())
 
   segments = drawn.map(segment => segment.forward())
   var events = List<Event>()
@@ -78,26 +86,69 @@ pub fn Sweep.new(drawn: [Segment]) -> Sweep {
   spec listed = events
   queue = Heap.of(events, is_earlier)
   proof order_is_ignored(listed, queue.items(), segments, geometry.far_left())
-  Sweep { segments, events: queue, reached: proof_only(geometry.far_left()) }
+  Sweep {
+    segments,
+    events: queue,
+    drawn: proof_only(drawn),
+    reached: proof_only(geometry.far_left()),
+  }
 }
 
 // Returns the next stop, or none once the whole drawing has been swept.
 pub fn Sweep.advance(edit self) -> Stop? {
-  (at, starting) = try @pop_point()
+  proved require @is_valid()
+  claim @drawn == old @drawn
+  claim if result is some(stop) { @is_valid() and identical(@reached, stop.at) }
 
-  // The active segments that are on the point are all next to each other.
-  low = @active.partition_point(index => @segments[index].side_of(at) > 0)
-  var high = low
-  while high < @active.size and @segments[@active[high]].side_of(at) == 0 { high += 1 }
+  // No point is visited twice.
+  claim if result is some(stop) { precedes(old @reached, stop.at) }
+
+  // A stop has all the segments that are on its point, and no others.
+  claim if result is some(stop) { are_contacts(stop.contacts, @drawn, stop.at) }
+
+  // No end or crossing is skipped.
+  claim every point: Point {
+    if needs_stop(@drawn, point) and precedes(old @reached, point) {
+      result is some(stop) and not precedes(point, stop.at)
+    }
+  }
+
+  proof nothing_is_skipped(self)
+  (at, starting) = try @pop_point()
+  proof sides_are_in_order(old self, at)
+  (low, high) = @find_arriving(at)
+  proof arriving_are_found(old self, at, low, high)
 
   // Just past the point, those that go on are stacked in order of slope.
   contacts = @contacts_at(at, starting, @active[low..high])
   leaving = contacts.filter(contact => contact.role != :ends).map(contact => contact.segment)
+  proof leaving_are_stacked(contacts, leaving, @segments, at)
   splice(edit @active, low, high, leaving)
+  proof restacked(old self, self, low, high, leaving)
 
   @check_neighbors(low)
   if not leaving.is_empty() { @check_neighbors(low + leaving.size) }
+  proof contacts_as_drawn(old self, contacts, at)
   Stop { at: Frozen.of(at), contacts }
+}
+
+// Returns the range of the active segments that are on the point, which are all next to each other.
+fn Sweep.find_arriving(self, at: Point) -> (Size, Size) {
+  proved require sides_descend(@active, @segments, at)
+  claim is_split(@active, @segments, at, result.0, result.1)
+
+  low = @active.partition_point(index => @segments[index].side_of(at) > 0)
+  prove low == 0 or @active_at(low - 1).side(at) > 0
+  var high = low
+  while high < @active.size and @segments[@active[high]].side_of(at) == 0 {
+    invariant low <= high <= @active.size
+    invariant every k in low..high { @segments[@active[k]].side(at) == 0 }
+
+    high += 1
+  }
+
+  prove high == @active.size or @active_at(high).side(at) < 0
+  (low, high)
 }
 
 // Takes all the events at the next point, and returns it with the segments that start there.
@@ -106,6 +157,7 @@ fn Sweep.pop_point(edit self) -> (Point, List<Size>)? {
   claim (result is none) == (old @events.size == 0)
   claim if result is some((at, starting)) {
     identical(@reached, at)
+      and identical(at, (old @events.items())[0].at)
       and precedes(old @reached, at)
       and is_queue(@events.items(), @segments, at)
       and is_next(at, old @events.items())
@@ -184,18 +236,37 @@ fn Sweep.compare_slopes(self, a: Size, b: Size) -> Int { @segments[a].compare_sl
 // Queues the crossing, if one lies ahead, of the active segment at `position` and the one below it.
 // A touch or an overlap needs no event of its own, since it begins at some segment's end.
 fn Sweep.check_neighbors(edit self, position: Size) {
+  proved require all_forward(@segments), is_stacked(@active, @segments, @reached)
+  proved require is_queue(@events.items(), @segments, @reached)
+  claim is_queue(@events.items(), @segments, @reached)
+  claim every k in 1..@active.size {
+    if k == position or (old self).is_watched(k) { @is_watched(k) }
+  }
+
   if position == 0 or position == @active.size { return }
   (lower, upper) = (@active[position - 1], @active[position])
   is_closing_in = @compare_slopes(lower, upper) > 0
   if is_closing_in and geometry.crossing(@segments[lower], @segments[upper]) is some(at) {
-    @events.push(Event { at }, is_earlier)
+    proof geometry.crossing_is_ahead(@segments[lower], @segments[upper], @reached, at)
+    event = Event { at }
+    spec added = event
+    proof events_are_ordered(@events.items() + [added])
+    @events.push(event, is_earlier)
+    proof one_more_queued(old @events.items(), added, @events.items(), @segments, @reached)
   }
 }
 
 // Replaces items[low..high]. At a plain crossing the size stays the same, and nothing else moves.
 fn splice(edit items: List<Size>, low: Size, high: Size, others: [Size]) {
+  proved require low <= high <= items.size
+  claim items == (old items)[..low] + others + (old items)[high..]
+
   reused = min(others.size, high - low)
   items[low..low + reused].copy_from(others[..reused])
   if low + reused < high { items.remove_range(low + reused, high) }
-  for i in reused..others.size { items.insert(low + i, others[i]) }
+  for i in reused..others.size {
+    invariant items == (old items)[..low] + others[..i] + (old items)[high..]
+
+    items.insert(low + i, others[i])
+  }
 }

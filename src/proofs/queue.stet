@@ -149,3 +149,19 @@ proof fn all_taken(
 
   prove every i in starting { starting.count_of(i) == 1 }
 }
+
+proof fn one_more_queued(
+  events: [Event],
+  added: Event,
+  now: [Event],
+  segments: [Segment],
+  reached: Point,
+) {
+  require has_ends(events, segments, reached), is_permutation(now, events + [added])
+  require added.starting is none, precedes(reached, added.at)
+  claim has_ends(now, segments, reached), is_queued(added, now)
+  claim every event in events { is_queued(event, now) }
+
+  order_is_ignored(events + [added], now, segments, reached)
+  permutation_has_same_items(now, events + [added])
+}

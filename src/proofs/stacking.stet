@@ -34,6 +34,11 @@ pub spec fn Segment.is_active_after(self, point: Point) -> Bool {
   order_against(point, @start) >= 0 and order_against(point, @end) < 0
 }
 
+// Just before the point, the sweep's line cuts this forward segment.
+pub spec fn Segment.is_active_before(self, point: Point) -> Bool {
+  order_against(point, @start) > 0 and order_against(point, @end) <= 0
+}
+
 // `a` crosses `b` on its way up.
 pub spec fn rises_through(a: Segment, b: Segment) -> Bool {
   angle_between(a, b) < 0 and straddles(a, b) and straddles(b, a)
@@ -105,7 +110,7 @@ pub proof fn stays_below(a: Segment, b: Segment, from: Point, to: Point) {
   require a.is_forward(), b.is_forward(), a.is_active_after(from), b.is_active_after(from)
   require is_below(a, b, from), not rises_through(a, b), precedes(from, to)
   require order_against(to, a.end) <= 0, order_against(to, b.end) <= 0
-  claim gap(a, b, to) >= 0
+  claim gap(a, b, to) > 0 or (gap(a, b, to) == 0 and angle_between(a, b) <= 0)
   claim if not to.is_at(a.end) and not to.is_at(b.end) { is_below(a, b, to) }
 
   gap_follows_angle(a, b, from, to)
