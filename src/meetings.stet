@@ -1,6 +1,9 @@
 // Turns the sweep's stops into meetings, and says what kind each one is.
-import ./geometry { Point }
-import ./sweep { Contact, Stop }
+import ./geometry { Point, Segment, angle_between, coincide, precedes }
+import ./joins { is_ascending }
+import ./sweep { Contact, Role, Stop, are_contacts, role_at }
+
+part proofs/meetings
 
 pub type PointKind = crossing | t | shared_end
 
@@ -11,6 +14,72 @@ pub type Place =
 // `segments` has every segment that's there, in ascending order.
 pub data Meeting { place: Place, segments: List<Size> }
 
+// How two segments meet, if the point is all that they have in common.
+pub spec fn kind_between(a: Segment, b: Segment, point: Point) -> PointKind? {
+  kind_of_roles(try role_at(a, point), try role_at(b, point), angle_between(a, b) == 0)
+}
+
+pub spec fn two_meet_as(segments: [Segment], point: Point, kind: PointKind) -> Bool {
+  any a in segments, b in segments { kind_between(a, b, point) == kind }
+}
+
+// The kind of the drawing's meeting at a point, if it has one there.
+pub spec fn kind_at(segments: [Segment], point: Point) -> PointKind? {
+  opaque
+  if two_meet_as(segments, point, :crossing) { return :crossing }
+  if two_meet_as(segments, point, :t) { return :t }
+  if two_meet_as(segments, point, :shared_end) { :shared_end } else { none }
+}
+
+// These are just the segments that hold both points, in ascending order.
+pub spec fn are_all_on(listed: [Size], segments: [Segment], from: Point, to: Point) -> Bool {
+  is_ascending(listed)
+    and (every i in listed { i < segments.size })
+    and every i in 0..segments.size {
+      listed.has(i) == (segments[i].holds(from) and segments[i].holds(to))
+    }
+}
+
+// A point meeting starts and ends at its point.
+pub spec fn Meeting.start(self) -> Point {
+  match @place {
+    :point(_, at) => at
+    :overlap(from, _) => from
+  }
+}
+
+pub spec fn Meeting.end(self) -> Point {
+  match @place {
+    :point(_, at) => at
+    :overlap(_, to) => to
+  }
+}
+
+// The drawing has this meeting, of this kind, at exactly this place and with just these segments.
+pub spec fn Meeting.is_true_of(self, segments: [Segment]) -> Bool {
+  opaque
+
+  match @place {
+    :point(kind, at) => kind_at(segments, at) == kind and are_all_on(@segments, segments, at, at)
+    :overlap(_, _) => true
+  }
+}
+
+pub spec fn has_meeting_at(found: [Meeting], point: Point) -> Bool {
+  any meeting in found {
+    meeting.place is :point(_, _) and coincide(meeting.end(), point)
+  }
+}
+
+// Meetings go by their later end. All but the last to end at a point are overlaps, so no point has
+// two meetings.
+pub spec fn are_in_order(found: [Meeting]) -> Bool {
+  every j in 0..found.size, i in 0..j {
+    precedes(found[i].end(), found[j].end())
+      or (coincide(found[i].end(), found[j].end()) and found[i].place is :overlap(_, _))
+  }
+}
+
 // Remembers where each overlap that's under way began, by the first of its segments.
 pub type Finder { overlap_starts: Map<Size, Frozen<Point>> }
 
@@ -18,8 +87,12 @@ pub fn Finder.new() -> Finder { Finder { overlap_starts: Map() } }
 
 // Takes each stop in turn. Returns the overlaps that end there, and then any meeting at its point.
 pub fn Finder.meetings_at(edit self, stop: Stop) -> List<Meeting> {
+  claim are_made_at(result, stop)
+
   var found = List<Meeting>()
   for line in stop.contacts.chunks_by(contact => contact.line) {
+    invariant every meeting in found { meeting.place is :overlap(_, to) and identical(to, stop.at) }
+
     if line.size < 2 or line.all(contact => contact.role == :passes) { continue }
 
     arriving = segments_of(line.filter(contact => contact.role != :starts))
@@ -39,7 +112,18 @@ pub fn Finder.meetings_at(edit self, stop: Stop) -> List<Meeting> {
   found
 }
 
+pub spec fn are_segments_of(listed: [Size], contacts: [Contact]) -> Bool {
+  listed.size == contacts.size
+    and (every contact in contacts { listed.has(contact.segment) })
+    and (every i in listed {
+      any contact in contacts { contact.segment == i }
+    })
+    and (is_ascending(listed) or not contacts.all_distinct(contact => contact.segment))
+}
+
 pub fn segments_of(contacts: [Contact]) -> List<Size> {
+  claim are_segments_of(result, contacts)
+
   var segments = contacts.map(contact => contact.segment)
   segments.sort()
   segments
@@ -47,11 +131,15 @@ pub fn segments_of(contacts: [Contact]) -> List<Size> {
 
 // How two segments at a stop meet. It's none if they overlap there, or are the same segment.
 pub spec fn pair_kind(a: Contact, b: Contact) -> PointKind? {
-  if a.line == b.line {
-    return if (a.role, b.role) is (:starts, :ends) | (:ends, :starts) { :shared_end } else { none }
+  kind_of_roles(a.role, b.role, a.line == b.line)
+}
+
+pub spec fn kind_of_roles(a: Role, b: Role, is_one_line: Bool) -> PointKind? {
+  if is_one_line {
+    return if (a, b) is (:starts, :ends) | (:ends, :starts) { :shared_end } else { none }
   }
 
-  match (a.role, b.role) {
+  match (a, b) {
     (:passes, :passes) => :crossing
     (:passes, _) | (_, :passes) => :t
     else => :shared_end
@@ -62,19 +150,18 @@ pub spec fn has_pair(contacts: [Contact], kind: PointKind) -> Bool {
   any a in contacts, b in contacts { pair_kind(a, b) == kind }
 }
 
+// A crossing of any two comes first, then a T, and then a shared end.
+pub spec fn kind_among(contacts: [Contact]) -> PointKind? {
+  opaque
+
+  if has_pair(contacts, :crossing) { return :crossing }
+  if has_pair(contacts, :t) { return :t }
+  if has_pair(contacts, :shared_end) { :shared_end } else { none }
+}
+
 // Returns the kind of the one meeting at a point, or none if there are only overlaps there.
 pub fn classify(contacts: [Contact]) -> PointKind? {
-  // A crossing of any two comes first, then a T, and then a shared end.
-  claim result
-    == if has_pair(contacts, :crossing) {
-      some(:crossing)
-    } else if has_pair(contacts, :t) {
-      some(:t)
-    } else if has_pair(contacts, :shared_end) {
-      some(:shared_end)
-    } else {
-      none
-    }
+  claim result == kind_among(contacts)
 
   if contacts.first_where(contact => contact.role == :passes) is some(through) {
     if contacts.any(other => other.line != through.line and other.role == :passes) {

@@ -21,23 +21,46 @@ pub data Network {
 }
 
 pub fn build(strokes: [Stroke], rules: JoinTable) -> Network {
+  spec segments = strokes.map(stroke => stroke.segment)
+
+  // Each meeting is really there, so a near miss never makes one, and it has all of its segments.
+  claim every meeting in result.meetings { meeting.is_true_of(segments) }
+
+  // Every crossing, T and shared end is found, just once and in order.
+  claim every point: Point {
+    meetings.kind_at(segments, point) is none or meetings.has_meeting_at(result.meetings, point)
+  }
+
+  claim meetings.are_in_order(result.meetings)
+
   var network = Network { chains: strokes.map(stroke => Chain(stroke.segment)) }
   var finder = meetings.Finder(), scan = Sweep(strokes.map(stroke => stroke.segment))
-  while scan.advance() is some(stop) {
-    if stop.contacts.size < 2 { continue }
+  proof meetings.none_at_first(segments)
+  loop {
+    invariant scan.is_valid(), scan.drawn == segments
+    invariant meetings.are_found_to(scan.reached, network.meetings, segments)
 
-    for meeting in finder.meetings_at(stop) {
-      layers = rules.conflicts(meeting.segments.map(segment => strokes[segment].layer))
-      network.add_meeting(meeting, layers)
+    spec reached = scan.reached
+    stop = scan.advance() else {
+      proof meetings.all_are_found(reached, network.meetings, segments)
+      return network
     }
+
+    if stop.contacts.size < 2 {
+      proof meetings.one_segment_meets_nothing(stop)
+      proof meetings.one_more_stop(reached, network.meetings, segments, stop, [])
+      continue
+    }
+
+    made = finder.meetings_at(stop)
+    proof meetings.one_more_stop(reached, network.meetings, segments, stop, made)
+    network.add_meetings(made, strokes, rules)
 
     for group in rules.groups(stop.contacts.map(contact => strokes[contact.segment].layer)) {
       members = group.map(position => stop.contacts[position])
       if not is_mid_overlap(members) { network.add_junction(stop.at, members) }
     }
   }
-
-  network
 }
 
 // Segments that just run on together get no junction where something that they don't join meets
@@ -46,12 +69,19 @@ fn is_mid_overlap(members: [Contact]) -> Bool {
   members.all(member => member.role == :passes and member.line == members[0].line)
 }
 
-fn Network.add_meeting(edit self, take meeting: Meeting, take conflicts: List<(Text, Text)>) {
-  if not conflicts.is_empty() {
-    @forbidden.push(Forbidden { meeting: @meetings.size, layers: conflicts })
-  }
+fn Network.add_meetings(edit self, take made: List<Meeting>, strokes: [Stroke], rules: JoinTable) {
+  claim identical(@meetings, old @meetings + made)
 
-  @meetings.push(meeting)
+  for done, meeting in take made {
+    invariant identical(@meetings, old @meetings + (old made)[..done])
+
+    layers = rules.conflicts(meeting.segments.map(segment => strokes[segment].layer))
+    if not layers.is_empty() {
+      @forbidden.push(Forbidden { meeting: @meetings.size, layers })
+    }
+
+    @meetings.push(meeting)
+  }
 }
 
 fn Network.add_junction(edit self, at: Frozen<Point>, members: [Contact]) {

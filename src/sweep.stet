@@ -20,6 +20,10 @@ pub data Stop { at: Frozen<Point>, contacts: List<Contact> }
 
 // What a segment does at a point. It's none if the segment isn't on it.
 pub spec fn role_at(segment: Segment, point: Point) -> Role? {
+  opaque
+
+  claim (result is not none) == segment.holds(point)
+
   if point.is_at(segment.forward().start) { return :starts }
   if point.is_at(segment.forward().end) { return :ends }
   if segment.passes_through(point) { :passes } else { none }
@@ -48,8 +52,22 @@ pub spec fn have_roles(contacts: [Contact], segments: [Segment], at: Point) -> B
 
 // A segment ends at the point, or two cross there.
 pub spec fn needs_stop(segments: [Segment], point: Point) -> Bool {
+  opaque
   (any segment in segments { segment.has_end_at(point) })
     or any a in segments, b in segments { cross_at(a, b, point) }
+}
+
+// All that `Sweep.advance` claims of the stop that comes after `reached`.
+pub spec fn Stop.follows(self, reached: Point, segments: [Segment]) -> Bool {
+  precedes(reached, @at) and are_contacts(@contacts, segments, @at) and every point: Point {
+    if needs_stop(segments, point) and precedes(reached, point) { not precedes(point, @at) }
+  }
+}
+
+pub spec fn is_last_stop(reached: Point, segments: [Segment]) -> Bool {
+  every point: Point {
+    not needs_stop(segments, point) or not precedes(reached, point)
+  }
 }
 
 // A point that the sweep has yet to reach. The same one may be queued many times.

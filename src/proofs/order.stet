@@ -10,6 +10,13 @@ pub spec fn far_left() -> Point {
   Point { x: :small(i128.min_value()), y: :small(0), scale: :small(1) }
 }
 
+pub proof fn all_are_ahead(segments: [Segment], point: Point) {
+  claim every segment in segments { precedes(far_left(), point) or not segment.holds(point) } by {
+    corner_is_passed(point, far_left(), segment.start)
+    corner_is_passed(point, far_left(), segment.end)
+  }
+}
+
 // 1 if `b` comes after `a`, -1 if it comes before, and 0 if they're the same point.
 spec fn lead(a: Point, b: Point) -> Int {
   if precedes(a, b) { 1 } else if precedes(b, a) { -1 } else { 0 }

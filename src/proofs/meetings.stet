@@ -1,0 +1,122 @@
+// Lemmas which say that the meetings made at the stops are all the meetings that there are.
+part of meetings
+
+proof fn contacts_give_kinds(contacts: [Contact], segments: [Segment], at: Point) {
+  require are_contacts(contacts, segments, at)
+  claim kind_among(contacts) == kind_at(segments, at)
+
+  prove every a in contacts, b in contacts {
+    pair_kind(a, b) == kind_between(segments[a.segment], segments[b.segment], at)
+  }
+
+  prove every kind: PointKind { has_pair(contacts, kind) == two_meet_as(segments, at, kind) }
+}
+
+// Two segments only meet at a point if they cross there, or one of them ends.
+proof fn meeting_needs_stop(segments: [Segment], point: Point) {
+  claim kind_at(segments, point) is none or sweep.needs_stop(segments, point)
+
+  prove every a in segments, b in segments {
+    kind_between(a, b, point) is none
+      or a.has_end_at(point)
+      or b.has_end_at(point)
+      or geometry.cross_at(a, b, point)
+  }
+}
+
+pub proof fn roles_ignore_scale(segments: [Segment], a: Point, b: Point) {
+  require coincide(a, b)
+  claim every segment in segments { role_at(segment, a) == role_at(segment, b) } by {
+    geometry.scale_is_ignored(segment, a, b)
+  }
+}
+
+proof fn kind_ignores_scale(segments: [Segment], a: Point, b: Point) {
+  require coincide(a, b)
+  claim kind_at(segments, a) == kind_at(segments, b)
+
+  roles_ignore_scale(segments, a, b)
+  prove every first in segments, second in segments {
+    kind_between(first, second, a) == kind_between(first, second, b)
+  }
+}
+
+// These all end at the stop, and the last is the meeting at its point, if it has one.
+pub spec fn are_made_at(made: [Meeting], stop: Stop) -> Bool {
+  (every meeting in made { identical(meeting.end(), stop.at) })
+    and (every k, meeting in made {
+      if meeting.place is :point(kind, _) {
+        k == made.size - 1
+          and kind_among(stop.contacts) == kind
+          and are_segments_of(meeting.segments, stop.contacts)
+      }
+    })
+    and (kind_among(stop.contacts) is none or any meeting in made { meeting.place is :point(_, _) })
+}
+
+// The meetings are right so far, and none is missing at a point that the sweep has reached.
+pub spec fn are_found_to(reached: Point, found: [Meeting], segments: [Segment]) -> Bool {
+  opaque
+
+  (every meeting in found {
+    meeting.is_true_of(segments) and not precedes(reached, meeting.end())
+  })
+    and are_in_order(found)
+    and every point: Point {
+      kind_at(segments, point) is none or precedes(reached, point) or has_meeting_at(found, point)
+    }
+}
+
+pub proof fn none_at_first(segments: [Segment]) {
+  claim are_found_to(geometry.far_left(), [], segments)
+
+  prove every point: Point {
+    kind_at(segments, point) is none or precedes(geometry.far_left(), point)
+  } by {
+    geometry.all_are_ahead(segments, point)
+  }
+}
+
+pub proof fn one_segment_meets_nothing(stop: Stop) {
+  require stop.contacts.size < 2
+  claim are_made_at([], stop)
+}
+
+pub proof fn one_more_stop(
+  reached: Point,
+  found: [Meeting],
+  segments: [Segment],
+  stop: Stop,
+  made: [Meeting],
+) {
+  require are_found_to(reached, found, segments),
+    stop.follows(reached, segments),
+    are_made_at(made, stop)
+  claim are_found_to(stop.at, found + made, segments)
+
+  contacts_give_kinds(stop.contacts, segments, stop.at)
+  prove every meeting in made { meeting.is_true_of(segments) }
+  prove every meeting in found { precedes(meeting.end(), stop.at) } by {
+    geometry.points_are_ordered(meeting.end(), reached, stop.at)
+  }
+
+  prove are_in_order(found + made)
+  prove every point: Point {
+    kind_at(segments, point) is none
+      or precedes(stop.at, point)
+      or has_meeting_at(found + made, point)
+  } by {
+    meeting_needs_stop(segments, point)
+    if coincide(point, stop.at) { kind_ignores_scale(segments, point, stop.at) }
+  }
+}
+
+pub proof fn all_are_found(reached: Point, found: [Meeting], segments: [Segment]) {
+  require are_found_to(reached, found, segments), sweep.is_last_stop(reached, segments)
+  claim are_in_order(found), every meeting in found { meeting.is_true_of(segments) }
+  claim every point: Point {
+    kind_at(segments, point) is none or has_meeting_at(found, point)
+  } by {
+    meeting_needs_stop(segments, point)
+  }
+}
