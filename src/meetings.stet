@@ -3,7 +3,7 @@ import ./geometry { Point, Segment, angle_between, coincide, precedes }
 import ./joins { is_ascending }
 import ./sweep { Contact, Role, Stop, are_contacts, role_at }
 
-part proofs/meetings
+part proofs/meetings, proofs/lines
 
 pub type PointKind = crossing | t | shared_end
 
@@ -87,29 +87,77 @@ pub fn Finder.new() -> Finder { Finder { overlap_starts: Map() } }
 
 // Takes each stop in turn. Returns the overlaps that end there, and then any meeting at its point.
 pub fn Finder.meetings_at(edit self, stop: Stop) -> List<Meeting> {
+  proved require are_by_line(stop.contacts)
   claim are_made_at(result, stop)
+  claim tracks_overlaps(old self, self, result, stop.contacts, stop.at)
 
-  var found = List<Meeting>()
-  for line in stop.contacts.chunks_by(contact => contact.line) {
-    invariant every meeting in found { meeting.place is :overlap(_, to) and identical(to, stop.at) }
-
-    if line.size < 2 or line.all(contact => contact.role == :passes) { continue }
-
-    arriving = segments_of(line.filter(contact => contact.role != :starts))
-    if arriving.size >= 2 {
-      from = @overlap_starts.swap_remove(arriving[0]) else panic("an overlap begins before it ends")
-      found.push(Meeting { place: :overlap(from, stop.at), segments: arriving })
-    }
-
-    leaving = segments_of(line.filter(contact => contact.role != :ends))
-    if leaving.size >= 2 { @overlap_starts[leaving[0]] = stop.at }
-  }
-
+  var found = @overlaps_ending_at(stop)
   if classify(stop.contacts) is some(kind) {
     found.push(Meeting { place: :point(kind, stop.at), segments: segments_of(stop.contacts) })
   }
 
   found
+}
+
+fn Finder.overlaps_ending_at(edit self, stop: Stop) -> List<Meeting> {
+  proved require are_by_line(stop.contacts)
+  claim every meeting in result { meeting.place is :overlap(_, _) }
+  claim tracks_overlaps(old self, self, result, stop.contacts, stop.at)
+
+  var found = List<Meeting>()
+  lines = stop.contacts.chunks_by(contact => contact.line)
+  spec var done = 0
+  for index, line in lines {
+    invariant are_lines_from(done, stop.contacts, lines[index..])
+    invariant tracks_overlaps(old self, self, found, stop.contacts[..done], stop.at)
+
+    spec (was, earlier) = (self, found)
+    proof next_line(done, stop.contacts, lines[index..])
+    if @overlap_ending_on(line, stop.at) is some(overlap) { found.push(overlap) }
+    proof one_more_line(
+      old self,
+      was,
+      self,
+      earlier,
+      found[earlier.size..],
+      stop.contacts[..done],
+      line,
+      stop.at,
+    )
+    spec done += line.size
+  }
+
+  found
+}
+
+// Takes the contacts along one line, and notes any overlap that begins there.
+fn Finder.overlap_ending_on(edit self, line: [Contact], at: Frozen<Point>) -> Meeting? {
+  proved require is_one_line(line)
+  claim if result is some(overlap) {
+    overlap.place is :overlap(_, _) and tracks_overlaps(old self, self, [overlap], line, at)
+  } else {
+    tracks_overlaps(old self, self, [], line, at)
+  }
+
+  if line.size < 2 or line.all(contact => contact.role == :passes) { return none }
+
+  var ended: Meeting? = none
+  arriving = segments_except(:starts, line)
+  if arriving.size >= 2 {
+    from = @overlap_starts.swap_remove(arriving[0]) else panic("an overlap begins before it ends")
+    ended = Meeting { place: :overlap(from, at), segments: arriving }
+  }
+
+  leaving = segments_except(:ends, line)
+  if leaving.size >= 2 { @overlap_starts[leaving[0]] = at }
+  ended
+}
+
+fn segments_except(role: Role, line: [Contact]) -> List<Size> {
+  proved require is_one_line(line)
+  claim are_on_line(result, line, line[0].line, role)
+
+  segments_of(line.filter(contact => contact.role != role))
 }
 
 pub spec fn are_segments_of(listed: [Size], contacts: [Contact]) -> Bool {
@@ -134,8 +182,8 @@ pub spec fn pair_kind(a: Contact, b: Contact) -> PointKind? {
   kind_of_roles(a.role, b.role, a.line == b.line)
 }
 
-pub spec fn kind_of_roles(a: Role, b: Role, is_one_line: Bool) -> PointKind? {
-  if is_one_line {
+pub spec fn kind_of_roles(a: Role, b: Role, in_line: Bool) -> PointKind? {
+  if in_line {
     return if (a, b) is (:starts, :ends) | (:ends, :starts) { :shared_end } else { none }
   }
 
