@@ -1,9 +1,11 @@
 // Turns the sweep's stops into meetings, and says what kind each one is.
-import ./geometry { Point, Segment, angle_between, coincide, precedes }
+import ./geometry {
+  Point, Segment, angle_between, are_collinear, coincide, order_against, precedes,
+}
 import ./joins { is_ascending }
-import ./sweep { Contact, Role, Stop, are_contacts, role_at }
+import ./sweep { Contact, Role, Stop, are_contacts, arrives_at, role_at }
 
-part proofs/meetings, proofs/lines
+part proofs/meetings, proofs/lines, proofs/overlaps
 
 pub type PointKind = crossing | t | shared_end
 
@@ -40,6 +42,16 @@ pub spec fn are_all_on(listed: [Size], segments: [Segment], from: Point, to: Poi
     }
 }
 
+// The point is part of a stretch that the two segments share.
+pub spec fn overlap_at(a: Segment, b: Segment, point: Point) -> Bool {
+  a.holds(point) and b.holds(point) and kind_between(a, b, point) is none
+}
+
+// Some segment along this one's line starts or ends at the point.
+pub spec fn changes_at(point: Point, segment: Segment, segments: [Segment]) -> Bool {
+  any other in segments { are_collinear(segment, other) and other.has_end_at(point) }
+}
+
 // A point meeting starts and ends at its point.
 pub spec fn Meeting.start(self) -> Point {
   match @place {
@@ -61,13 +73,30 @@ pub spec fn Meeting.is_true_of(self, segments: [Segment]) -> Bool {
 
   match @place {
     :point(kind, at) => kind_at(segments, at) == kind and are_all_on(@segments, segments, at, at)
-    :overlap(_, _) => true
+    :overlap(from, to) => precedes(from, to)
+      and @segments.size >= 2
+      and are_all_on(@segments, segments, from, to)
+      and changes_at(from, segments[@segments[0]], segments)
+      and changes_at(to, segments[@segments[0]], segments)
   }
 }
 
 pub spec fn has_meeting_at(found: [Meeting], point: Point) -> Bool {
   any meeting in found {
     meeting.place is :point(_, _) and coincide(meeting.end(), point)
+  }
+}
+
+pub spec fn Meeting.covers(self, point: Point, i: Int, j: Int) -> Bool {
+  not precedes(point, @start())
+    and not precedes(@end(), point)
+    and @segments.has(i)
+    and @segments.has(j)
+}
+
+pub spec fn has_overlap_at(found: [Meeting], point: Point, i: Int, j: Int) -> Bool {
+  any meeting in found {
+    meeting.place is :overlap(_, _) and meeting.covers(point, i, j)
   }
 }
 

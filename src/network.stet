@@ -33,27 +33,49 @@ pub fn build(strokes: [Stroke], rules: JoinTable) -> Network {
 
   claim meetings.are_in_order(result.meetings)
 
+  // Every point of a shared stretch is in an overlap that has both segments.
+  claim every point: Point {
+    every i in 0..segments.size, j in 0..segments.size {
+      if i != j and meetings.overlap_at(segments[i], segments[j], point) {
+        meetings.has_overlap_at(result.meetings, point, i, j)
+      }
+    }
+  }
+
   var network = Network { chains: strokes.map(stroke => Chain(stroke.segment)) }
   var finder = meetings.Finder(), scan = Sweep(strokes.map(stroke => stroke.segment))
   proof meetings.none_at_first(segments)
+  proof meetings.no_overlaps_at_first(finder, segments)
   loop {
     invariant scan.is_valid(), scan.drawn == segments
     invariant meetings.are_found_to(scan.reached, network.meetings, segments)
+    invariant finder.is_up_to(scan.reached, network.meetings, segments)
 
     spec reached = scan.reached
     stop = scan.advance() else {
       proof meetings.all_are_found(reached, network.meetings, segments)
+      proof meetings.all_overlaps_are_found(finder, reached, network.meetings, segments)
       return network
     }
 
+    spec step = meetings.Step {
+      segments,
+      reached,
+      stop,
+      was: finder,
+      now: finder,
+      found: network.meetings,
+      made: [],
+    }
+
     if stop.contacts.size < 2 {
-      proof meetings.one_segment_meets_nothing(stop)
-      proof meetings.one_more_stop(reached, network.meetings, segments, stop, [])
+      proof meetings.one_segment_meets_nothing(finder, stop)
+      proof meetings.one_more_stop(step)
       continue
     }
 
     made = finder.meetings_at(stop)
-    proof meetings.one_more_stop(reached, network.meetings, segments, stop, made)
+    proof meetings.one_more_stop(meetings.Step { ..step, now: finder, made })
     network.add_meetings(made, strokes, rules)
 
     for group in rules.groups(stop.contacts.map(contact => strokes[contact.segment].layer)) {

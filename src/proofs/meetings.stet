@@ -77,12 +77,12 @@ pub proof fn none_at_first(segments: [Segment]) {
   }
 }
 
-pub proof fn one_segment_meets_nothing(stop: Stop) {
+pub proof fn one_segment_meets_nothing(finder: Finder, stop: Stop) {
   require stop.contacts.size < 2
-  claim are_made_at([], stop)
+  claim are_made_at([], stop), tracks_overlaps(finder, finder, [], stop.contacts, stop.at)
 }
 
-pub proof fn one_more_stop(
+proof fn points_at_stop(
   reached: Point,
   found: [Meeting],
   segments: [Segment],
@@ -92,6 +92,10 @@ pub proof fn one_more_stop(
   require are_found_to(reached, found, segments),
     stop.follows(reached, segments),
     are_made_at(made, stop)
+  require every meeting in made {
+    meeting.place is :point(_, _) or meeting.is_true_of(segments)
+  }
+
   claim are_found_to(stop.at, found + made, segments)
 
   contacts_give_kinds(stop.contacts, segments, stop.at)
@@ -119,4 +123,16 @@ pub proof fn all_are_found(reached: Point, found: [Meeting], segments: [Segment]
   } by {
     meeting_needs_stop(segments, point)
   }
+}
+
+pub proof fn one_more_stop(step: Step) {
+  require step.is_valid(),
+    are_found_to(step.reached, step.found, step.segments),
+    are_made_at(step.made, step.stop)
+  claim are_found_to(step.stop.at, step.found + step.made, step.segments)
+  claim step.now.is_up_to(step.stop.at, step.found + step.made, step.segments)
+  claim every meeting in step.made { meeting.is_true_of(step.segments) }
+
+  overlaps_at_stop(step)
+  points_at_stop(step.reached, step.found, step.segments, step.stop, step.made)
 }

@@ -18,7 +18,7 @@ pub proof fn all_are_ahead(segments: [Segment], point: Point) {
 }
 
 // 1 if `b` comes after `a`, -1 if it comes before, and 0 if they're the same point.
-spec fn lead(a: Point, b: Point) -> Int {
+pub spec fn lead(a: Point, b: Point) -> Int {
   if precedes(a, b) { 1 } else if precedes(b, a) { -1 } else { 0 }
 }
 
@@ -62,7 +62,7 @@ proof fn weighted_sum(a: Int, a_weight: Int, b: Int, b_weight: Int, sum: Int, we
   claim add_up(a, b, sum)
 }
 
-proof fn corner_as_point(point: Point, corner: GridPoint) {
+pub proof fn corner_as_point(point: Point, corner: GridPoint) {
   claim order_against(point, corner) == lead(corner.point(), point)
 }
 
@@ -122,6 +122,7 @@ proof fn vertical_is_steepest(a: Segment, b: Segment) {
 
 // Which way a segment is drawn doesn't change which points it has, or what it's parallel to.
 pub proof fn direction_is_ignored(a: Segment, b: Segment, point: Point) {
+  claim a.forward().is_in_line_with(point) == a.is_in_line_with(point)
   claim a.forward().passes_through(point) == a.passes_through(point)
   claim (angle_between(a.forward(), b.forward()) == 0) == (angle_between(a, b) == 0)
 }

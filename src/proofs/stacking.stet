@@ -138,3 +138,55 @@ proof fn gap_at_corner(a: Segment, b: Segment, point: Point, corner: GridPoint) 
   gap_follows_angle(a, b, corner.point(), point)
   gap_follows_angle(a, b, point, corner.point())
 }
+
+pub spec fn are_collinear(a: Segment, b: Segment) -> Bool {
+  opaque
+
+  angle_between(a, b) == 0
+    and every point: Point { a.is_in_line_with(point) == b.is_in_line_with(point) }
+}
+
+// Two lines through one point are the same line just when they're parallel.
+pub proof fn collinear_when_parallel(a: Segment, b: Segment, point: Point) {
+  claim if a.holds(point) {
+    are_collinear(a, b) == (b.is_in_line_with(point) and angle_between(a, b) == 0)
+  }
+
+  claim if b.holds(point) { b.is_in_line_with(point) }
+
+  ends_are_in_line(a, point)
+  ends_are_in_line(b, point)
+  if a.is_in_line_with(point) and b.is_in_line_with(point) and angle_between(a, b) == 0 {
+    prove every other: Point { a.is_in_line_with(other) == b.is_in_line_with(other) } by {
+      lines_meet_once(a, b, point, other)
+    }
+  }
+}
+
+// Lines that meet at one point meet everywhere if they're parallel, and otherwise nowhere else.
+pub proof fn lines_meet_once(a: Segment, b: Segment, point: Point, other: Point) {
+  require a.is_in_line_with(point), b.is_in_line_with(point)
+  claim if angle_between(a, b) == 0 { a.is_in_line_with(other) == b.is_in_line_with(other) }
+  claim if angle_between(a, b) != 0 and a.is_in_line_with(other) and b.is_in_line_with(other) {
+    coincide(point, other)
+  }
+
+  direction_is_ignored(a, b, point)
+  direction_is_ignored(b, a, point)
+  direction_is_ignored(a, b, other)
+  direction_is_ignored(b, a, other)
+  gap_follows_sides(a.forward(), b.forward(), point)
+  gap_follows_sides(a.forward(), b.forward(), other)
+  gap_follows_angle(a.forward(), b.forward(), point, other)
+  gap_follows_angle(a.forward(), b.forward(), other, point)
+}
+
+pub proof fn collinear_is_shared(a: Segment, b: Segment, c: Segment) {
+  claim are_collinear(a, a), are_collinear(b, b), are_collinear(a, b) == are_collinear(b, a)
+  claim if are_collinear(a, b) { are_collinear(a, c) == are_collinear(b, c) }
+
+  slopes_are_ordered(a.forward(), b.forward(), c.forward())
+  direction_is_ignored(a, b, far_left())
+  direction_is_ignored(b, c, far_left())
+  direction_is_ignored(a, c, far_left())
+}
