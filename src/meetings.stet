@@ -100,6 +100,16 @@ pub spec fn has_overlap_at(found: [Meeting], point: Point, i: Int, j: Int) -> Bo
   }
 }
 
+pub spec fn cover_all(found: [Meeting], segments: [Segment]) -> Bool {
+  every point: Point {
+    every i in 0..segments.size, j in 0..segments.size {
+      if i != j and segments[i].holds(point) and segments[j].holds(point) {
+        any meeting in found { meeting.covers(point, i, j) }
+      }
+    }
+  }
+}
+
 // Meetings go by their later end. All but the last to end at a point are overlaps, so no point has
 // two meetings.
 pub spec fn are_in_order(found: [Meeting]) -> Bool {

@@ -136,3 +136,39 @@ pub proof fn one_more_stop(step: Step) {
   overlaps_at_stop(step)
   points_at_stop(step.reached, step.found, step.segments, step.stop, step.made)
 }
+
+pub proof fn all_are_covered(found: [Meeting], segments: [Segment]) {
+  require every meeting in found { meeting.is_true_of(segments) }
+  require every point: Point {
+    kind_at(segments, point) is none or has_meeting_at(found, point)
+  }
+
+  require every point: Point {
+    every i in 0..segments.size, j in 0..segments.size {
+      if i != j and overlap_at(segments[i], segments[j], point) {
+        has_overlap_at(found, point, i, j)
+      }
+    }
+  }
+
+  claim cover_all(found, segments)
+
+  prove every point: Point {
+    every i in 0..segments.size, j in 0..segments.size {
+      if kind_between(segments[i], segments[j], point) is not none {
+        any meeting in found { meeting.covers(point, i, j) }
+      }
+    }
+  } by {
+    prove kind_at(segments, point) is not none by { unfold kind_at(segments, point) }
+    prove every meeting in found {
+      if meeting.place is :point(_, _) and coincide(meeting.end(), point) {
+        meeting.covers(point, i, j)
+      }
+    } by {
+      unfold meeting.is_true_of(segments)
+      geometry.scale_is_ignored(segments[i], meeting.end(), point)
+      geometry.scale_is_ignored(segments[j], meeting.end(), point)
+    }
+  }
+}
