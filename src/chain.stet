@@ -16,10 +16,9 @@ pub type Chain {
 
 pub fn Chain.new(segment: Segment) -> Chain { Chain { segment } }
 
-// The sweep isn't proved, so this checks each point that it found.
 pub fn Chain.cut(edit self, at: Frozen<Point>, junction: Size) {
-  if not @segment.has_inside(at) { panic("a cut is inside its segment") }
-  if @cuts.last() is some(last) and last.at.compare(at) >= 0 { panic("cuts come in order") }
+  proved require @segment.passes_through(at), every cut in @cuts { precedes(cut.at, at) }
+
   @cuts.push(Node { at, junction })
 }
 
@@ -31,6 +30,15 @@ pub spec fn Piece.runs_along(self, segment: Segment) -> Bool {
     and if segment.is_forward() { precedes(@from.at, @to.at) } else { precedes(@to.at, @from.at) }
 }
 
+// The junctions at the start and the end, as the segment was drawn.
+pub spec fn Chain.end_junctions(self) -> (Size?, Size?) {
+  if @segment.is_forward() {
+    (@first_junction, @last_junction)
+  } else {
+    (@last_junction, @first_junction)
+  }
+}
+
 // Returns the pieces in order from the segment's start, as it was drawn.
 pub fn Chain.pieces(self) -> List<Piece> {
   // The pieces add back up to exactly the segment.
@@ -39,6 +47,13 @@ pub fn Chain.pieces(self) -> List<Piece> {
     and result[result.size - 1].to.at.is_at(@segment.end)
   claim every i in 1..result.size { result[i - 1].to == result[i].from }
   claim every piece in result { piece.runs_along(@segment) }
+
+  // They're divided at the cuts, and each end has its own junction.
+  claim every i, cut in @cuts {
+    result[if @segment.is_forward() { i + 1 } else { @cuts.size - i }].from == cut
+  }
+
+  claim (result[0].from.junction, result[@cuts.size].to.junction) == @end_junctions()
 
   nodes = @nodes()
   List.filled_by(nodes.size - 1, i => Piece { from: nodes[i], to: nodes[i + 1] })
@@ -55,6 +70,12 @@ fn Chain.nodes(self) -> List<Node> {
       precedes(result[i].at, result[i - 1].at)
     }
   }
+
+  claim every i, cut in @cuts {
+    result[if @segment.is_forward() { i + 1 } else { @cuts.size - i }] == cut
+  }
+
+  claim (result[0].junction, result[@cuts.size + 1].junction) == @end_junctions()
 
   forward = @segment.forward()
   var nodes: List<Node> = [Node { at: Frozen.of(forward.start.point()), junction: @first_junction }]

@@ -97,3 +97,23 @@ proof fn family_stays_on_one_side(joins: JoinTable, family: [Text], side: Set<Te
 
   if count > 0 { family_stays_on_one_side(joins, family, side, count - 1) }
 }
+
+// Whether a group is one piece depends only on which layers it has.
+pub proof fn one_piece_by_layers(
+  joins: JoinTable,
+  layers: [Text],
+  group: [Size],
+  other_layers: [Text],
+  other: [Size],
+) {
+  require joins.is_one_piece(layers, group), every j in other { j < other_layers.size }
+  require every i in group {
+    any j in other { layers[i] == other_layers[j] }
+  }
+
+  require every j in other {
+    any i in group { layers[i] == other_layers[j] }
+  }
+
+  claim joins.is_one_piece(other_layers, other)
+}
