@@ -98,6 +98,10 @@ pub fn Segment.is_forward(self) -> Bool { (@start.x, @start.y) < (@end.x, @end.y
 
 // The same segment, drawn in the direction of the sweep.
 pub fn Segment.forward(self) -> Segment {
+  // The sweep's claims use this too, so these say what it has to be.
+  claim result == self or (result.start == @end and result.end == @start)
+  claim precedes(result.start.point(), result.end.point())
+
   if @is_forward() { self } else { Segment { start: @end, end: @start } }
 }
 

@@ -23,3 +23,10 @@ test "a chain of allowed joins is one group, and its ends still conflict" {
   expect joins.groups(["d", "a", "c", "b"]) == [[0, 1, 2, 3]]
   expect joins.conflicts(["c", "a", "b"]) == [("a", "c")]
 }
+
+test "groups and conflicts are listed in the byte order of their layers" {
+  joins = table_of([("a", "z"), ("B", "B"), ("é", "é")])
+  layers: List<Text> = ["é", "z", "B", "é", "a", "B"]
+  expect joins.groups(layers) == [[2, 5], [1, 4], [0, 3]]
+  expect joins.conflicts(layers) == [("B", "a"), ("B", "z"), ("B", "é"), ("a", "é"), ("z", "é")]
+}
