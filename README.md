@@ -65,23 +65,43 @@ for each million meetings, and larger coordinates are the slower.
 
 ## What's proved, and what's tested
 
-Proved, for all inputs:
+These are proved of the network that the command builds, for any drawing and any table. The claims
+are on `build` in src/network.stet and `Chain.pieces` in src/chain.stet.
 
-- For any two segments, a crossing is found if there is one, and it's exactly inside both. So a near
-  miss is never taken for a crossing. The tests of which side of a line a point is on, which point
-  comes first and which slope is steeper are exact too.
-- Given the segments at a point, their meeting gets the kind that's described above.
-- Given the layers in a meeting, every pair that may not join is named, and no other.
-- Given the layers at a point, any two segments that may join are grouped together, and a segment
-  is only in a group with at least one that it may join.
+- Wherever two segments have a point in common, a meeting covers that point and lists them both.
+- Every meeting is really there, so a near miss makes none. It has its exact place, the kind that's
+  described above, and just the segments that are on the whole of it. An overlap begins and ends
+  where some segment along its line does.
+- A point has one crossing, T or shared end if two segments have just that point in common, however
+  many more are there, and otherwise it has none.
+- In every meeting, each pair of layers that may not join is reported as forbidden, and no other.
+- A segment is split only where it meets one whose layer it may join.
+- Two segments that may join share a junction wherever they cross or touch, and at the ends of their
+  overlap. A chain of allowed joins links all the layers of a junction, so unrelated ones are never
+  merged, and no segment is in two junctions at one point.
 - A segment's pieces run from its start to its end along its own line, with no gap, no doubling
-  back and no empty piece. This rests on a check, at every cut, that the point is inside the
-  segment and past the last cut.
+  back and no empty piece. Their ends name just the junctions that list the segment, each at its
+  own place.
+- Meetings and junctions are listed from left to right, and upward where x is the same. An overlap
+  is listed at its later end, before any meeting at that point.
+
+They rest on a proof that the sweep stops once at every end and crossing, with all the segments that
+are there. src/proofs/active.stet gives the argument.
+
+The proofs start with the segments and the table as they've been read, and stop at the network in
+memory. They assume the claims of Stet's own libraries, and only cover a run that finishes.
+
+Checked at run time, and the run stops if one fails: that an overlap which ends had begun, that a
+printed fraction's denominator is positive, and some indexes and sums.
 
 Only tested:
 
-- That the sweep finds every meeting, once, with all of its segments, and where overlaps begin and
-  end. That unrelated groups stay apart, and that the groups become the right junctions and cuts.
-  These are compared with a model that tries every pair, and test/large.py checks the built program
-  on thousands of segments.
-- Reading the CSV, reducing fractions and writing the JSON.
+- That a run finishes, and passes those checks.
+- That an overlap ends at every point where its set of segments changes, and isn't listed twice.
+- The order of overlaps that end at one point, and of junctions at one point. That a forbidden
+  meeting names its pairs of layers in order, and once each.
+- Reading the CSV, reducing fractions, writing the JSON and the exit codes.
+
+The whole network, in its order, is compared with a model that tries every pair. test/large.py does
+the same for the built program's meetings and junctions, on thousands of segments, and on Ts,
+overlaps and near misses with 64-bit coordinates.
