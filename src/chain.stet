@@ -81,6 +81,12 @@ fn Chain.nodes(self) -> List<Node> {
   var nodes: List<Node> = [Node { at: Frozen.of(forward.start.point()), junction: @first_junction }]
   nodes.extend(@cuts)
   nodes.push(Node { at: Frozen.of(forward.end.point()), junction: @last_junction })
+  prove every cut in @cuts {
+    precedes(nodes[0].at, cut.at) and precedes(cut.at, nodes[nodes.size - 1].at)
+  } by {
+    geometry.inside_is_between_ends(@segment, cut.at)
+  }
+
   prove every i in 1..nodes.size { precedes(nodes[i - 1].at, nodes[i].at) }
   if not @segment.is_forward() { nodes.reverse() }
   nodes

@@ -92,6 +92,17 @@ pub proof fn start_comes_first(segment: Segment, point: Point) {
   points_are_ordered(segment.start.point(), point, segment.end.point())
 }
 
+pub proof fn inside_is_between_ends(segment: Segment, point: Point) {
+  require segment.passes_through(point)
+
+  forward = segment.forward()
+  claim precedes(forward.start.point(), point), precedes(point, forward.end.point())
+
+  start_comes_first(forward, point)
+  corner_as_point(point, forward.start)
+  corner_as_point(point, forward.end)
+}
+
 pub proof fn angle_is_opposite(a: Segment, b: Segment) {
   about angle_between(a, b)
   claim angle_between(a, b) == -angle_between(b, a)

@@ -273,6 +273,18 @@ proof fn start_is_noted(step: Step, k: Int, j: Int) {
 
   contacts_show_changes(step.stop.contacts, segments, at)
   line_at_stop(step.reached, step.stop, segments, k)
+  if changes_at(at, segments[k], segments) {
+    contacts = step.stop.contacts
+    prove any a in contacts, b in contacts {
+      a.segment == k and b.segment == j and are_regrouped(a, b, contacts, :ends)
+    }
+
+    prove every a in contacts, b in contacts {
+      if a.segment == k and b.line == a.line and b.role != :ends {
+        run_together(segments[k], segments[b.segment], at) and k <= b.segment
+      }
+    }
+  }
 }
 
 // An overlap that was under way either ends at the stop or goes on.
