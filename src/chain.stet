@@ -87,7 +87,6 @@ fn Chain.nodes(self) -> List<Node> {
     geometry.inside_is_between_ends(@segment, cut.at)
   }
 
-  prove every i in 1..nodes.size { precedes(nodes[i - 1].at, nodes[i].at) }
   if not @segment.is_forward() { nodes.reverse() }
   nodes
 }

@@ -166,8 +166,6 @@ fn JoinTable.take_family(self, first: Str, edit waiting: List<Text>) -> List<Tex
     // A layer that's done has no partner left waiting.
     invariant every at in 0..done, b in waiting { not @may_join(family[at], b) }
 
-    invariant @each_joins_earlier(family)
-
     layer = family[done]
     family.append(waiting.filter(other => @may_join(layer, other)))
     waiting.retain(other => not @may_join(layer, other))

@@ -44,8 +44,9 @@ fn Finder.overlaps_ending_at(edit self, stop: Stop) -> List<Meeting> {
   lines = stop.contacts.chunks_by(contact => contact.line)
   spec var done = 0
   for index, line in lines {
-    invariant are_lines_from(done, stop.contacts, lines[index..])
-    invariant tracks_overlaps(old self, self, found, stop.contacts[..done], stop.at)
+    // The first `done` contacts are whole lines, and have been dealt with.
+    invariant are_lines_from(done, stop.contacts, lines[index..]),
+      tracks_overlaps(old self, self, found, stop.contacts[..done], stop.at)
 
     spec (was, earlier) = (self, found)
     proof next_line(done, stop.contacts, lines[index..])

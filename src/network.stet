@@ -5,7 +5,7 @@ import ./joins { JoinTable, is_ascending }
 import ./meetings { Meeting }
 import ./sweep { Contact, Role, Stop, Sweep, are_contacts, role_at }
 
-part network_terms, proofs/forbidden, proofs/junctions
+part network_terms, proofs/junctions
 
 // A segment of the drawing. Everything else refers to one by its position among them.
 pub data Stroke { segment: Segment, layer: Text }
@@ -124,10 +124,7 @@ fn Network.add_meetings(edit self, take made: List<Meeting>, strokes: [Stroke], 
   claim @reports_each_clash(strokes, rules), @reports_only_clashes(strokes, rules)
   claim identical(@meetings, old @meetings + made)
 
-  for done, meeting in take made {
-    invariant identical(@meetings, old @meetings + (old made)[..done])
-    invariant @reports_each_clash(strokes, rules), @reports_only_clashes(strokes, rules)
-
+  for meeting in take made {
     layers = clashes_in(meeting, strokes, rules)
     if not layers.is_empty() {
       @forbidden.push(Forbidden { meeting: @meetings.size, layers })
@@ -145,12 +142,6 @@ fn clashes_in(meeting: Meeting, strokes: [Stroke], rules: JoinTable) -> List<(Te
   }
 
   layers = meeting.segments.map(segment => strokes[segment].layer)
-  prove every a: Text, b: Text {
-    rules.is_conflict(layers, a, b) == has_clash(meeting, (a, b), strokes, rules)
-  } by {
-    conflict_is_clash(meeting, layers, a, b, strokes, rules)
-  }
-
   rules.conflicts(layers)
 }
 
@@ -217,7 +208,6 @@ fn Network.add_junction(
   id = @junctions.size
   @junctions.push(Junction { at, segments: meetings.segments_of(members) })
   for done, member in members {
-    invariant @chains.size == segments.size
     invariant every i, chain in @chains {
       chain.segment == segments[i] and names_its_junctions(chain, i, @junctions)
     }

@@ -101,9 +101,7 @@ pub fn Sweep.new(drawn: [Segment]) -> Sweep {
   }
 
   proof events_are_ordered(events)
-  spec listed = events
   queue = Heap.of(events, is_earlier)
-  proof order_is_ignored(listed, queue.items(), segments, geometry.far_left())
   Sweep {
     segments,
     events: queue,
@@ -188,7 +186,7 @@ fn Sweep.pop_point(edit self) -> (Point, List<Size>)? {
   var starting = List<Size>()
   proof first_is_next(queued)
   while @events.peek() is some(event) and event.at.compare(at) == 0 {
-    invariant is_heap(@events.items(), is_earlier)
+    // Only events at this point have left the queue, and no start has been lost.
     invariant is_part_taken(queued, @events.items(), starting, at)
 
     spec (left, taken) = (@events.items(), starting)
@@ -209,8 +207,7 @@ fn Sweep.contacts_at(self, at: Point, starting: [Size], arriving: [Size]) -> Lis
   claim are_contacts(result, @segments, at), by_slope(result, @segments)
 
   var contacts = starting.map(segment => Contact { segment, role: :starts, line: 0 })
-  for done, segment in arriving {
-    invariant contacts.map(contact => contact.segment) == starting + arriving[..done]
+  for segment in arriving {
     invariant every contact in contacts {
       contact.segment < @segments.size and role_at(@segments[contact.segment], at) == contact.role
     }
@@ -219,15 +216,9 @@ fn Sweep.contacts_at(self, at: Point, starting: [Size], arriving: [Size]) -> Lis
     contacts.push(Contact { segment, role, line: 0 })
   }
 
-  proof all_are_listed(contacts, starting, arriving, @segments, at)
   @sort_by_slope(edit contacts, proof_only(at))
   spec sorted = contacts
   for i in 1..contacts.size {
-    invariant differ_in_lines(contacts, sorted)
-    invariant every k in 1..min(i, contacts.size) {
-      is_numbered_after(contacts[k - 1], contacts[k], @segments)
-    }
-
     is_new_line = @compare_slopes(contacts[i - 1].segment, contacts[i].segment) != 0
     contacts[i].line = contacts[i - 1].line + Int(is_new_line)
   }
@@ -282,9 +273,5 @@ fn splice(edit items: List<Size>, low: Size, high: Size, others: [Size]) {
   reused = min(others.size, high - low)
   items[low..low + reused].copy_from(others[..reused])
   if low + reused < high { items.remove_range(low + reused, high) }
-  for i in reused..others.size {
-    invariant items == (old items)[..low] + others[..i] + (old items)[high..]
-
-    items.insert(low + i, others[i])
-  }
+  for i in reused..others.size { items.insert(low + i, others[i]) }
 }

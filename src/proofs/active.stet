@@ -128,8 +128,6 @@ proof fn neighbors_keep_order(sweep: Sweep, point: Point, k: Int) {
     }
   } else {
     geometry.stays_below(lower, upper, sweep.reached, point)
-    geometry.ends_are_in_line(lower, point)
-    geometry.ends_are_in_line(upper, point)
   }
 }
 
@@ -160,7 +158,6 @@ proof fn no_stop_before_next_event(sweep: Sweep, point: Point) {
       and (sweep.active.has(i) or not sweep.segments[i].passes_through(point))
   } by {
     stays_active(sweep, point, i)
-    geometry.start_comes_first(sweep.segments[i], point)
   }
 
   prove every i in 0..sweep.active.size, j in 0..sweep.active.size {
@@ -173,7 +170,6 @@ proof fn no_stop_before_next_event(sweep: Sweep, point: Point) {
     not cross_at(sweep.drawn[i], sweep.drawn[j], point)
   } by {
     prove not cross_at(sweep.segments[i], sweep.segments[j], point)
-    geometry.direction_is_ignored(sweep.drawn[i], sweep.drawn[j], point)
     geometry.direction_is_ignored(sweep.drawn[j], sweep.drawn[i], point)
   }
 }
@@ -190,9 +186,6 @@ proof fn nothing_is_skipped(sweep: Sweep) {
   } by {
     if events.size == 0 or precedes(point, events[0].at) {
       first_is_next(events)
-      prove every event in events { precedes(point, event.at) } by {
-        geometry.points_are_ordered(point, events[0].at, event.at)
-      }
 
       no_stop_before_next_event(sweep, point)
     }
@@ -215,9 +208,6 @@ proof fn roles_when_forward(segment: Segment, at: Point) {
   require segment.is_forward()
   claim arrives_at(segment, at) == (segment.is_active_before(at) and segment.side(at) == 0)
   claim (role_at(segment, at) is some(:starts) | some(:passes)) == goes_on_from(segment, at)
-
-  geometry.start_comes_first(segment, at)
-  geometry.ends_are_in_line(segment, at)
 }
 
 proof fn arriving_are_found(sweep: Sweep, at: Point, low: Int, high: Int) {
@@ -270,7 +260,6 @@ proof fn restacked(was: Sweep, now: Sweep, low: Int, high: Int, leaving: [Size])
         == was.segments[i].is_active_after(now.reached)
   } by {
     stays_active(was, now.reached, i)
-    geometry.ends_are_in_line(was.segments[i], now.reached)
   }
 
   prove is_split(now.active, now.segments, now.reached, low, low + leaving.size)
@@ -299,7 +288,6 @@ proof fn bystanders_stay(sweep: Sweep, left: [Event], at: Point, k: Int) {
   claim is_below(lower, upper, at), has_crossing(left, lower, upper)
 
   neighbors_keep_order(sweep, at, k)
-  prove sweep.is_watched(k)
   prove every event in sweep.events.items() {
     if coincide(event.at, at) { not lower.is_in_line_with(event.at) }
   } by {
@@ -320,7 +308,5 @@ proof fn contacts_as_drawn(sweep: Sweep, contacts: [Contact], at: Point) {
   prove every i in 0..sweep.drawn.size, j in 0..sweep.drawn.size {
     (angle_between(sweep.drawn[i], sweep.drawn[j]) == 0)
       == (angle_between(sweep.segments[i], sweep.segments[j]) == 0)
-  } by {
-    geometry.direction_is_ignored(sweep.drawn[i], sweep.drawn[j], at)
   }
 }

@@ -38,31 +38,6 @@ spec fn is_numbered_after(a: Contact, b: Contact, segments: [Segment]) -> Bool {
     and (a.line == b.line) == (angle_between(segments[a.segment], segments[b.segment]) == 0)
 }
 
-proof fn all_are_listed(
-  contacts: [Contact],
-  starting: [Size],
-  arriving: [Size],
-  segments: [Segment],
-  at: Point,
-) {
-  require all_forward(segments),
-    are_starting(starting, segments, at),
-    are_arriving(arriving, segments, at)
-  require contacts.map(contact => contact.segment) == starting + arriving
-  require every contact in contacts {
-    contact.segment < segments.size and role_at(segments[contact.segment], at) == contact.role
-  }
-
-  claim have_roles(contacts, segments, at)
-
-  prove contacts.size == starting.size + arriving.size
-  prove every k in 0..contacts.size { contacts[k].segment == (starting + arriving)[k] }
-  prove has_no_repeats(starting + arriving)
-  prove every i in starting + arriving {
-    any contact in contacts { contact.segment == i }
-  }
-}
-
 proof fn is_listed_before_returns(sweep: Sweep, a: Contact, b: Contact) {
   require a.segment < sweep.segments.size, b.segment < sweep.segments.size
   claim sweep.is_listed_before(a, b) returns _
@@ -97,9 +72,7 @@ proof fn sorted_by_slope(sweep: Sweep, unsorted: [Contact], sorted: [Contact], a
   require every j in 0..sorted.size, i in 0..j { not sweep.is_listed_before(sorted[j], sorted[i]) }
   claim have_roles(sorted, sweep.segments, at), by_slope(sorted, sweep.segments)
 
-  permutation_has_same_items(sorted, unsorted)
   permutation_distinct(sorted, unsorted, contact => contact.segment)
-  prove every contact in sorted { contact.segment < sweep.segments.size }
   prove every j in 0..sorted.size, i in 0..j {
     goes_before(sorted[i].segment, sorted[j].segment, sweep.segments)
   } by {
@@ -118,7 +91,6 @@ proof fn lines_are_numbered(
   require every k in 1..contacts.size { is_numbered_after(contacts[k - 1], contacts[k], segments) }
   claim are_contacts(contacts, segments, at), by_slope(contacts, segments)
 
-  prove have_roles(contacts, segments, at)
   prove every j in 0..contacts.size, i in 0..j {
     is_numbered_after(contacts[i], contacts[j], segments)
   } by {

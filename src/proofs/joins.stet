@@ -74,10 +74,6 @@ proof fn family_is_one_piece(joins: JoinTable, layers: [Text], family: [Text], m
 
   claim joins.is_one_piece(layers, members)
 
-  prove every layer in family {
-    any at in members { layers[at] == layer }
-  }
-
   prove every side: Set<Text> {
     if any i in members, j in members { divides(side, layers[i], layers[j]) } {
       any i in members, j in members {

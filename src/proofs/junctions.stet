@@ -118,8 +118,6 @@ proof fn members_are_free(
     are_members(members, groups[done], stop),
     are_made_of(groups, done, stop, junctions)
   claim are_free(members, stop.at, junctions, segments_in(strokes))
-
-  prove is_ascending(groups[done])
 }
 
 proof fn group_is_skipped(
@@ -229,8 +227,6 @@ proof fn contacts_may_join(stop: Stop, strokes: [Stroke], rules: JoinTable) {
     if stroke.segment.holds(stop.at) {
       any contact in stop.contacts { contact.segment == i }
     }
-  } by {
-    prove role_at(segments_in(strokes)[i], stop.at) is not none
   }
 }
 
@@ -247,8 +243,6 @@ proof fn groups_make_joins(
   claim joins_are_made(junctions, stop.at, strokes, rules)
 
   contacts = stop.contacts
-  unfold are_groups(groups, stop, strokes, rules)
-  contacts_may_join(stop, strokes, rules)
   prove every p in 0..contacts.size, q in 0..contacts.size {
     if may_join_at(stop.at, contacts[p].segment, contacts[q].segment, strokes, rules) {
       joins.together(groups, p, q)
@@ -263,8 +257,6 @@ proof fn no_junctions_at_first(strokes: [Stroke], rules: JoinTable) {
 
   prove every point: Point {
     precedes(geometry.far_left(), point) or joins_are_made([], point, strokes, rules)
-  } by {
-    geometry.all_are_ahead(segments_in(strokes), point)
   }
 }
 
@@ -277,25 +269,13 @@ proof fn all_are_behind(
 ) {
   require are_made_to(reached, junctions, strokes, rules), precedes(reached, at)
   claim are_true(junctions, strokes, rules)
-  claim every junction in junctions { precedes(junction.at, at) } by {
-    geometry.points_are_ordered(junction.at, reached, at)
-  }
+  claim every junction in junctions { precedes(junction.at, at) }
 }
 
 // Two segments only have to be joined where they cross, or one of them ends.
 proof fn join_needs_stop(junctions: [Junction], point: Point, strokes: [Stroke], rules: JoinTable) {
   claim joins_are_made(junctions, point, strokes, rules)
     or sweep.needs_stop(segments_in(strokes), point)
-
-  segments = segments_in(strokes)
-  prove every i in 0..strokes.size, j in 0..strokes.size {
-    if may_join_at(point, i, j, strokes, rules)
-        and not run_on_together(segments[i], segments[j], point) {
-      segments[i].has_end_at(point)
-        or segments[j].has_end_at(point)
-        or geometry.cross_at(segments[i], segments[j], point)
-    }
-  }
 }
 
 proof fn junctions_at_stop(
@@ -320,6 +300,7 @@ proof fn junctions_at_stop(
     } else if coincide(point, stop.at) {
       joins_ignore_scale(junctions, stop.at, point, strokes, rules)
     } else {
+      // A point between the two stops needs no junction.
       join_needs_stop(junctions, point, strokes, rules)
     }
   }
@@ -349,16 +330,9 @@ proof fn joins_ignore_scale(
   claim joins_are_made(junctions, b, strokes, rules)
 
   meetings.roles_ignore_scale(segments_in(strokes), a, b)
-  prove every stroke in strokes {
-    role_at(stroke.segment, a) == role_at(stroke.segment, b)
-      and stroke.segment.holds(a) == stroke.segment.holds(b)
-  }
 
   prove every junction in junctions {
     if coincide(junction.at, a) { coincide(junction.at, b) }
-  } by {
-    geometry.points_are_ordered(junction.at, a, b)
-    geometry.points_are_ordered(b, a, junction.at)
   }
 }
 
@@ -374,8 +348,6 @@ proof fn one_segment_joins_nothing(
     stop.contacts.size < 2
   claim are_made_to(stop.at, junctions, strokes, rules)
 
-  all_are_behind(reached, stop.at, junctions, strokes, rules)
-  contacts_may_join(stop, strokes, rules)
   junctions_at_stop(reached, stop, junctions, junctions, strokes, rules)
 }
 

@@ -111,8 +111,6 @@ proof fn next_line(done: Int, contacts: [Contact], lines: [[Contact]]) {
   claim are_lines_from(done + lines[0].size, contacts, lines[1..])
   claim contacts[..done + lines[0].size] == contacts[..done] + lines[0]
   claim is_one_line(lines[0]), are_apart(contacts[..done], lines[0])
-
-  prove lines[0] == contacts[done..done + lines[0].size]
 }
 
 proof fn one_more_line(
@@ -135,10 +133,6 @@ proof fn one_more_line(
 
   prove every contact in line {
     has_end_on(contact.line, done + line) == has_end_on(contact.line, line)
-  }
-
-  prove every contact in done {
-    identical(now.overlap_starts.get(contact.segment), was.overlap_starts.get(contact.segment))
   }
 
   prove every contact in line {

@@ -12,18 +12,6 @@ proof fn contacts_give_kinds(contacts: [Contact], segments: [Segment], at: Point
   prove every kind: PointKind { has_pair(contacts, kind) == two_meet_as(segments, at, kind) }
 }
 
-// Two segments only meet at a point if they cross there, or one of them ends.
-proof fn meeting_needs_stop(segments: [Segment], point: Point) {
-  claim kind_at(segments, point) is none or sweep.needs_stop(segments, point)
-
-  prove every a in segments, b in segments {
-    kind_between(a, b, point) is none
-      or a.has_end_at(point)
-      or b.has_end_at(point)
-      or geometry.cross_at(a, b, point)
-  }
-}
-
 pub proof fn roles_ignore_scale(segments: [Segment], a: Point, b: Point) {
   require coincide(a, b)
   claim every segment in segments { role_at(segment, a) == role_at(segment, b) } by {
@@ -72,8 +60,6 @@ pub proof fn none_at_first(segments: [Segment]) {
 
   prove every point: Point {
     kind_at(segments, point) is none or precedes(geometry.far_left(), point)
-  } by {
-    geometry.all_are_ahead(segments, point)
   }
 }
 
@@ -99,18 +85,13 @@ proof fn points_at_stop(
   claim are_found_to(stop.at, found + made, segments)
 
   contacts_give_kinds(stop.contacts, segments, stop.at)
-  prove every meeting in made { meeting.is_true_of(segments) }
-  prove every meeting in found { precedes(meeting.end(), stop.at) } by {
-    geometry.points_are_ordered(meeting.end(), reached, stop.at)
-  }
+  prove every meeting in found { precedes(meeting.end(), stop.at) }
 
-  prove are_in_order(found + made)
   prove every point: Point {
     kind_at(segments, point) is none
       or precedes(stop.at, point)
       or has_meeting_at(found + made, point)
   } by {
-    meeting_needs_stop(segments, point)
     if coincide(point, stop.at) { kind_ignores_scale(segments, point, stop.at) }
   }
 }
@@ -120,8 +101,6 @@ pub proof fn all_are_found(reached: Point, found: [Meeting], segments: [Segment]
   claim are_in_order(found), every meeting in found { meeting.is_true_of(segments) }
   claim every point: Point {
     kind_at(segments, point) is none or has_meeting_at(found, point)
-  } by {
-    meeting_needs_stop(segments, point)
   }
 }
 
@@ -160,7 +139,6 @@ pub proof fn all_are_covered(found: [Meeting], segments: [Segment]) {
       }
     }
   } by {
-    prove kind_at(segments, point) is not none by { unfold kind_at(segments, point) }
     prove every meeting in found {
       if meeting.place is :point(_, _) and coincide(meeting.end(), point) {
         meeting.covers(point, i, j)

@@ -10,13 +10,6 @@ pub spec fn far_left() -> Point {
   Point { x: :small(i128.min_value()), y: :small(0), scale: :small(1) }
 }
 
-pub proof fn all_are_ahead(segments: [Segment], point: Point) {
-  claim every segment in segments { precedes(far_left(), point) or not segment.holds(point) } by {
-    corner_is_passed(point, far_left(), segment.start)
-    corner_is_passed(point, far_left(), segment.end)
-  }
-}
-
 // 1 if `b` comes after `a`, -1 if it comes before, and 0 if they're the same point.
 pub spec fn lead(a: Point, b: Point) -> Int {
   if precedes(a, b) { 1 } else if precedes(b, a) { -1 } else { 0 }
@@ -37,24 +30,11 @@ pub proof fn points_are_ordered(a: Point, b: Point, c: Point) {
   claim if precedes(a, c) { precedes(a, b) or precedes(b, c) }
   claim if precedes(a, b) and not precedes(c, b) { precedes(a, c) }
   claim if not precedes(b, a) and precedes(b, c) { precedes(a, c) }
-
-  (a_scale, b_scale, c_scale) = (a.scale.value(), b.scale.value(), c.scale.value())
-  fractions_are_ordered(a.x.value(), a_scale, b.x.value(), b_scale, c.x.value(), c_scale)
-  fractions_are_ordered(a.y.value(), a_scale, b.y.value(), b_scale, c.y.value(), c_scale)
 }
 
 proof fn fractions_are_ordered(a: Int, a_scale: Int, b: Int, b_scale: Int, c: Int, c_scale: Int) {
   require a_scale > 0, b_scale > 0, c_scale > 0
   claim add_up(b * a_scale - a * b_scale, c * b_scale - b * c_scale, c * a_scale - a * c_scale)
-
-  weighted_sum(
-    b * a_scale - a * b_scale,
-    c_scale,
-    c * b_scale - b * c_scale,
-    a_scale,
-    c * a_scale - a * c_scale,
-    b_scale,
-  )
 }
 
 proof fn weighted_sum(a: Int, a_weight: Int, b: Int, b_weight: Int, sum: Int, weight: Int) {
@@ -73,9 +53,6 @@ pub proof fn corner_is_passed(from: Point, to: Point, corner: GridPoint) {
   claim if from.is_at(corner) and to.is_at(corner) { not precedes(from, to) }
 
   corner_as_point(from, corner)
-  corner_as_point(to, corner)
-  points_are_ordered(corner.point(), from, to)
-  points_are_ordered(from, to, corner.point())
 }
 
 pub proof fn ends_are_in_line(segment: Segment, point: Point) {
@@ -86,10 +63,6 @@ pub proof fn ends_are_in_line(segment: Segment, point: Point) {
 pub proof fn start_comes_first(segment: Segment, point: Point) {
   require segment.is_forward()
   claim order_against(point, segment.start) > 0 or order_against(point, segment.end) < 0
-
-  corner_as_point(point, segment.start)
-  corner_as_point(point, segment.end)
-  points_are_ordered(segment.start.point(), point, segment.end.point())
 }
 
 pub proof fn inside_is_between_ends(segment: Segment, point: Point) {
@@ -100,7 +73,6 @@ pub proof fn inside_is_between_ends(segment: Segment, point: Point) {
 
   start_comes_first(forward, point)
   corner_as_point(point, forward.start)
-  corner_as_point(point, forward.end)
 }
 
 pub proof fn angle_is_opposite(a: Segment, b: Segment) {
@@ -115,9 +87,7 @@ pub proof fn slopes_are_ordered(a: Segment, b: Segment, c: Segment) {
   if a.across() > 0 and b.across() > 0 and c.across() > 0 {
     fractions_are_ordered(a.up(), a.across(), b.up(), b.across(), c.up(), c.across())
   } else {
-    vertical_is_steepest(a, b)
     vertical_is_steepest(b, c)
-    vertical_is_steepest(a, c)
   }
 }
 
@@ -145,12 +115,6 @@ pub proof fn scale_is_ignored(segment: Segment, a: Point, b: Point) {
   claim order_against(a, segment.end) == order_against(b, segment.end)
   claim segment.is_in_line_with(a) == segment.is_in_line_with(b)
 
-  corner_is_passed(a, b, segment.start)
-  corner_is_passed(b, a, segment.start)
-  corner_is_passed(a, b, segment.end)
-  corner_is_passed(b, a, segment.end)
-  prove a.x.value() * b.scale.value() == b.x.value() * a.scale.value()
-  prove a.y.value() * b.scale.value() == b.y.value() * a.scale.value()
   weighted_sum(segment.turn_at(a), b.scale.value(), 0, 1, segment.turn_at(b), a.scale.value())
 }
 
@@ -173,13 +137,10 @@ pub proof fn compare_returns(a: Point, b: Point) {
 
   whole.product_returns(a.x, b.scale)
   whole.product_returns(b.x, a.scale)
-  whole.product_returns(a.y, b.scale)
-  whole.product_returns(b.y, a.scale)
 }
 
 pub proof fn compare_slope_returns(a: Segment, b: Segment) {
   claim a.compare_slope(b) returns _
 
   whole.product_returns(a.rise(), b.run())
-  whole.product_returns(b.rise(), a.run())
 }

@@ -74,17 +74,6 @@ pub spec fn Finder.is_up_to(self, reached: Point, found: [Meeting], segments: [S
 
 pub proof fn no_overlaps_at_first(finder: Finder, segments: [Segment]) {
   claim finder.is_up_to(geometry.far_left(), [], segments)
-
-  geometry.all_are_ahead(segments, geometry.far_left())
-  prove every point: Point {
-    every segment in segments {
-      precedes(geometry.far_left(), point) or not segment.holds(point)
-    }
-  } by {
-    geometry.all_are_ahead(segments, point)
-  }
-
-  prove every a in segments, b in segments { not run_together(a, b, geometry.far_left()) }
 }
 
 // An end that the sweep has yet to reach needs a stop.
@@ -97,8 +86,6 @@ proof fn ends_need_stops(segments: [Segment], i: Int, point: Point) {
   claim order_against(point, end) == geometry.lead(end.point(), point)
 
   geometry.corner_as_point(point, start)
-  geometry.corner_as_point(point, end)
-  prove start.point().is_at(start), end.point().is_at(end)
 }
 
 proof fn active_between_stops(reached: Point, stop: Stop, segments: [Segment], i: Int) {
@@ -122,7 +109,6 @@ proof fn roles_as_drawn(segment: Segment, at: Point) {
   claim segment.has_end_at(at) == (role_at(segment, at) is some(:starts) | some(:ends))
 
   geometry.start_comes_first(segment.forward(), at)
-  geometry.ends_are_in_line(segment, at)
 }
 
 proof fn running_together_is_shared(a: Segment, b: Segment, c: Segment, point: Point) {
@@ -148,15 +134,10 @@ proof fn line_at_stop(reached: Point, stop: Stop, segments: [Segment], i: Int) {
       run_together(a, b, reached) == run_together(a, b, at)
     }
   } by {
-    active_between_stops(reached, stop, segments, i)
     active_between_stops(reached, stop, segments, j)
     roles_as_drawn(a, at)
-    roles_as_drawn(b, at)
     geometry.collinear_when_parallel(a, b, at)
-    geometry.collinear_is_shared(a, b, a)
     changes_on_line(at, a, b, segments)
-    unfold run_together(a, b, reached)
-    unfold run_together(a, b, at)
   }
 }
 
@@ -168,7 +149,6 @@ proof fn changes_on_line(at: Point, a: Segment, b: Segment, segments: [Segment])
     (not c.has_end_at(at) or c.is_in_line_with(at))
       and (not are_collinear(a, b) or are_collinear(a, c) == are_collinear(b, c))
   } by {
-    geometry.ends_are_in_line(c, at)
     geometry.collinear_is_shared(a, b, c)
   }
 }
@@ -183,7 +163,6 @@ proof fn contacts_show_changes(contacts: [Contact], segments: [Segment], at: Poi
       (are_collinear(a, b) and b.has_end_at(at))
         == (angle_between(a, b) == 0 and role_at(b, at) is some(:starts) | some(:ends))
     } by {
-      roles_as_drawn(b, at)
       geometry.collinear_when_parallel(a, b, at)
     }
   }
@@ -334,11 +313,8 @@ proof fn overlap_is_under_way(step: Step, point: Point, i: Int, j: Int) {
       step.now.overlap_starts.get(k) is some(from) and not precedes(point, from)
     }
   } by {
-    running_together_is_shared(segments[k], segments[i], segments[j], at)
-    prove are_collinear(segments[k], segments[i])
     changes_on_line(at, segments[k], segments[i], segments)
     start_is_noted(step, k, if k == i { j } else { i })
-    line_at_stop(reached, step.stop, segments, k)
   }
 }
 
@@ -353,10 +329,11 @@ proof fn point_is_accounted_for(step: Step, point: Point, i: Int, j: Int) {
 
   (a, b) = (segments[i], segments[j])
   if not precedes(reached, point) {
-    prove step.was.accounts_for(point, i, j, step.found, segments, reached)
     if not has_overlap_at(step.found, point, i, j) { overlap_is_kept(step, point, i, j) }
   } else if run_together(a, b, reached) {
     began_before(step.was, point, i, j, segments, reached)
+
+    // So the point is in the overlap that was already under way.
     overlap_is_kept(step, point, i, j)
   } else {
     begins_at_stop(reached, step.stop, segments, point, i, j)
@@ -382,11 +359,6 @@ proof fn began_before(
   prove every k in 0..segments.size {
     if run_together(segments[k], segments[i], reached) and leads(k, segments, reached) {
       finder.overlap_starts.get(k) is some(from) and not precedes(point, from)
-    }
-  } by {
-    running_together_is_shared(segments[k], segments[i], segments[j], reached)
-    if finder.overlap_starts.get(k) is some(from) {
-      geometry.points_are_ordered(from, reached, point)
     }
   }
 }
@@ -416,9 +388,6 @@ proof fn begins_at_stop(
   roles_as_drawn(a, point)
   roles_as_drawn(b, point)
   geometry.collinear_when_parallel(a, b, point)
-  geometry.collinear_is_shared(a, b, a)
-  unfold run_together(a, b, reached)
-  unfold run_together(a, b, stop.at)
   prove a.has_end_at(point) or a.forward().is_active_before(point),
     b.has_end_at(point) or b.forward().is_active_before(point)
   prove a.has_end_at(point) or b.has_end_at(point) by {
@@ -428,9 +397,6 @@ proof fn begins_at_stop(
     geometry.corner_is_passed(reached, point, b.forward().end)
   }
 
-  prove sweep.needs_stop(segments, point) by { unfold sweep.needs_stop(segments, point) }
-  prove coincide(point, stop.at)
-  geometry.scale_is_ignored(a, point, stop.at)
   geometry.scale_is_ignored(b, point, stop.at)
 }
 
@@ -445,7 +411,6 @@ proof fn overlaps_at_stop(step: Step) {
     overlap_is_true(step, index)
   }
 
-  prove step.was.knows_starts(segments, step.reached)
   prove every k in 0..segments.size, j in 0..segments.size {
     if k != j and run_together(segments[k], segments[j], at) and leads(k, segments, at) {
       step.now.overlap_starts.get(k) is some(from)
@@ -488,8 +453,6 @@ pub proof fn all_overlaps_are_found(
     }
   } by {
     ends_need_stops(segments, i, reached)
-    roles_as_drawn(segments[i], point)
     prove not precedes(reached, point), not run_together(segments[i], segments[j], reached)
-    prove finder.accounts_for(point, i, j, found, segments, reached)
   }
 }

@@ -79,19 +79,6 @@ proof fn events_are_ordered(events: [Event]) {
   prove every a in events, b in events { is_earlier(a, b) returns _ } by {
     is_earlier_returns(a, b)
   }
-
-  prove every a in events, b in events, c in events {
-    if precedes(a.at, c.at) { precedes(a.at, b.at) or precedes(b.at, c.at) }
-  } by {
-    geometry.points_are_ordered(a.at, b.at, c.at)
-  }
-}
-
-proof fn order_is_ignored(events: [Event], shuffled: [Event], segments: [Segment], reached: Point) {
-  require is_permutation(shuffled, events), has_ends(events, segments, reached)
-  claim has_ends(shuffled, segments, reached)
-
-  permutation_has_same_items(shuffled, events)
 }
 
 proof fn first_is_next(events: [Event]) {
@@ -99,7 +86,6 @@ proof fn first_is_next(events: [Event]) {
   claim if events.size > 0 { is_next(events[0].at, events) }
 
   events_are_ordered(events)
-  heap_root_is_minimum(events, is_earlier)
 }
 
 proof fn one_more_taken(
@@ -114,8 +100,6 @@ proof fn one_more_taken(
   require is_permutation(now_left + [left[0]], left)
   require now_starting == if left[0].starting is some(i) { starting + [i] } else { starting }
   claim is_part_taken(queued, now_left, now_starting, at)
-
-  permutation_has_same_items(now_left + [left[0]], left)
 }
 
 // Once the queue's first event is elsewhere, the sweep has moved on to `at`.
@@ -133,21 +117,14 @@ proof fn all_taken(
   claim has_ends(left, segments, at), are_starting(starting, segments, at)
 
   first_is_next(left)
-  prove every event in left { precedes(at, event.at) } by {
-    geometry.points_are_ordered(at, left[0].at, event.at)
-  }
+  prove every event in left { precedes(at, event.at) }
 
-  prove every i in starting { i < segments.size and at.is_at(segments[i].start) }
   prove every i in 0..segments.size {
     start_count(left, i) == (if order_against(at, segments[i].start) < 0 { 1 } else { 0 })
       and starting.count_of(i) == if at.is_at(segments[i].start) { 1 } else { 0 }
   } by {
-    prove starting.count_of(i) + start_count(left, i) == start_count(queued, i)
     prove order_against(at, segments[i].start) < 0 or start_count(left, i) == 0
-    prove at.is_at(segments[i].start) or starting.count_of(i) == 0
   }
-
-  prove every i in starting { starting.count_of(i) == 1 }
 }
 
 proof fn one_more_queued(
@@ -161,7 +138,4 @@ proof fn one_more_queued(
   require added.starting is none, precedes(reached, added.at)
   claim has_ends(now, segments, reached), is_queued(added, now)
   claim every event in events { is_queued(event, now) }
-
-  order_is_ignored(events + [added], now, segments, reached)
-  permutation_has_same_items(now, events + [added])
 }

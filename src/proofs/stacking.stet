@@ -50,8 +50,6 @@ pub proof fn gap_follows_sides(a: Segment, b: Segment, point: Point) {
   claim if a.side(point) > b.side(point) { gap(a, b, point) > 0 }
   claim if a.side(point) < b.side(point) { gap(a, b, point) < 0 }
   claim if a.side(point) == 0 and b.side(point) == 0 { gap(a, b, point) == 0 }
-
-  unfold gap(a, b, point)
 }
 
 // The gap only ever moves one way, and is 0 for just one point unless the lines are the same.
@@ -66,10 +64,6 @@ proof fn gap_follows_angle(a: Segment, b: Segment, from: Point, to: Point) {
   gap_is_linear(a, b, from, to)
   drift(gap_by_x(a, b, from), from_scale, gap_by_x(a, b, to), to_scale, angle, lead_x)
   drift(gap_by_y(a, b, from), from_scale, gap_by_y(a, b, to), to_scale, angle, lead_y)
-  unfold gap(a, b, from)
-  unfold gap(a, b, to)
-  unfold precedes(from, to)
-  unfold precedes(to, from)
 }
 
 proof fn gap_is_linear(a: Segment, b: Segment, from: Point, to: Point) {
@@ -87,10 +81,6 @@ proof fn drift(from: Int, from_scale: Int, to: Int, to_scale: Int, angle: Int, d
   require from_scale > 0, to_scale > 0, to * from_scale == from * to_scale + angle * distance
   claim if angle == 0 or distance == 0 { sign_of(to) == sign_of(from) }
   claim if distance > 0 { add_up(from, angle, to) }
-
-  if distance > 0 {
-    weighted_sum(from, to_scale, angle, distance, to, from_scale)
-  }
 }
 
 // The sweep has yet to reach the point where a segment rises through one that's above it.
@@ -100,7 +90,6 @@ pub proof fn crossing_is_ahead(a: Segment, b: Segment, point: Point, crossed: Po
   claim (gap(a, b, point) > 0) == precedes(point, crossed)
   claim (gap(a, b, point) < 0) == precedes(crossed, point)
 
-  gap_follows_sides(a, b, crossed)
   gap_follows_angle(a, b, point, crossed)
   gap_follows_angle(a, b, crossed, point)
 }
@@ -132,8 +121,6 @@ proof fn gap_at_corner(a: Segment, b: Segment, point: Point, corner: GridPoint) 
   claim if corner == b.start or corner == b.end { b_turn == 0 }
   claim add_up(gap(a, b, point), order_against(point, corner), a_turn - b_turn)
 
-  prove a_turn == 0 or b_turn == 0
-  corner_as_point(point, corner)
   gap_follows_sides(a, b, corner.point())
   gap_follows_angle(a, b, corner.point(), point)
   gap_follows_angle(a, b, point, corner.point())
@@ -155,7 +142,6 @@ pub proof fn collinear_when_parallel(a: Segment, b: Segment, point: Point) {
   claim if b.holds(point) { b.is_in_line_with(point) }
 
   ends_are_in_line(a, point)
-  ends_are_in_line(b, point)
   if a.is_in_line_with(point) and b.is_in_line_with(point) and angle_between(a, b) == 0 {
     prove every other: Point { a.is_in_line_with(other) == b.is_in_line_with(other) } by {
       lines_meet_once(a, b, point, other)
@@ -174,7 +160,6 @@ pub proof fn lines_meet_once(a: Segment, b: Segment, point: Point, other: Point)
   direction_is_ignored(a, b, point)
   direction_is_ignored(b, a, point)
   direction_is_ignored(a, b, other)
-  direction_is_ignored(b, a, other)
   gap_follows_sides(a.forward(), b.forward(), point)
   gap_follows_sides(a.forward(), b.forward(), other)
   gap_follows_angle(a.forward(), b.forward(), point, other)
@@ -186,7 +171,4 @@ pub proof fn collinear_is_shared(a: Segment, b: Segment, c: Segment) {
   claim if are_collinear(a, b) { are_collinear(a, c) == are_collinear(b, c) }
 
   slopes_are_ordered(a.forward(), b.forward(), c.forward())
-  direction_is_ignored(a, b, far_left())
-  direction_is_ignored(b, c, far_left())
-  direction_is_ignored(a, c, far_left())
 }

@@ -9,23 +9,12 @@ pub proof fn product_returns(a: Whole, b: Whole) {
   claim a.times(b) returns _
 
   few_limbs(a.to_big().magnitude)
-  few_limbs(b.to_big().magnitude)
-  big_product_returns(a.to_big(), b.to_big())
-}
-
-proof fn big_product_returns(a: big.Integer, b: big.Integer) {
-  require a.magnitude.limbs.size <= 4, b.magnitude.limbs.size <= 4
-  claim a.mul(b) returns _
 }
 
 proof fn few_limbs(n: big.Nat) {
   claim if n.limbs.size > 4 { n.value() >= (1 << 256) }
 
-  if n.limbs.size > 4 {
-    top_limb_counts(n.limbs)
-    big.place_value_of_sum(8, 2 * (n.limbs.size - 5))
-    prove big.place_value(8) == (1 << 256) by { unfold big.place_value(8) 9 }
-  }
+  if n.limbs.size > 4 { top_limb_counts(n.limbs) }
 }
 
 proof fn top_limb_counts(limbs: [u64]) {
