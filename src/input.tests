@@ -38,6 +38,12 @@ test "a missing header is refused" {
   }
 }
 
+test "a bad header is refused with its own line and reason" {
+  expect problem_with("x1,y1,x2,y2,layer,6\" pipe\n") == "1: an unquoted cell contains a quote"
+  expect problem_with("x1,y1,x2,y2,layer\r0,0,1,1,a\r") == "1: a CR isn't followed by an LF"
+  expect problem_with("\n\nx1,y1\n").starts_with("3: expected a header")
+}
+
 test "a row of the table allows its pair both ways, and nothing else" {
   rules = read_joins("layer,joins\nroad, path\n")
   expect rules.may_join("road", "path") and rules.may_join("path", "road")
