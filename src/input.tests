@@ -44,6 +44,34 @@ test "a bad header is refused with its own line and reason" {
   expect problem_with("\n\nx1,y1\n").starts_with("3: expected a header")
 }
 
+table Mistake      | text: Str  | reason: Str {
+  bare_quote       | "6\" pipe" | "an unquoted cell contains a quote"
+  text_after_quote | "\"a\"b"   | "there's text after a cell's closing quote"
+  unclosed_quote   | "\"a"      | "a quote isn't closed"
+  bare_cr          | "a\rb"     | "a CR isn't followed by an LF"
+}
+
+// How many empty lines come before the header, and before each row.
+type Gap = Int where 0 <= it <= 3
+type Gaps = List<Gap> where it.size > 0
+
+test "a mistake on any line is reported there, with its reason" (
+  gaps: Gaps,
+  mistake: Mistake,
+  position: Size,
+) {
+  var lines = List<Text>(), bad_line = 0
+  for index, gap in gaps {
+    lines.grow_by(gap, "")
+    start = if index == 0 { "x1,y1,x2,y2,layer" } else { "0,0,1,1,a" }
+    is_bad = index == position % gaps.size
+    lines.push("{start},{if is_bad { mistake.text } else { "note" }}")
+    if is_bad { bad_line = lines.size }
+  }
+
+  expect problem_with(lines.join("\n")) == "{bad_line}: {mistake.reason}"
+}
+
 test "a row of the table allows its pair both ways, and nothing else" {
   rules = read_joins("layer,joins\nroad, path\n")
   expect rules.may_join("road", "path") and rules.may_join("path", "road")
