@@ -28,23 +28,34 @@ pub fn read_joins(text: Str) -> JoinTable {
 }
 
 fn each_row(text: Str, columns: [Str], handle: fn(csv.Reader) fails Problem) {
-  var reader = read_header(text, columns) else fail Problem {
-    line: 1,
-    message: "expected a header with the columns {columns.join(",")} and no name twice",
-  }
-
   {
+    var reader = read_header(text, columns)
     while reader.next() { handle(reader) }
   } catch csv.ParseError(e) {
-    fail Problem { line: e.line, message: "{e.kind.message()}" }
+    fail if e.kind == :duplicate_column {
+      bad_header(e.line, columns)
+    } else {
+      Problem { line: e.line, message: "{e.kind.message()}" }
+    }
   }
 }
 
 // The columns are checked here, or a table with one row and no header would pass as an empty one.
-fn read_header(text: Str, columns: [Str]) -> csv.Reader? {
-  var reader = csv.named_reader(text, ',') catch _ { return none }
-  reader.rename_columns(name => name.trim().lower_ascii()) catch _ { return none }
-  if columns.all(column => reader.names.any(name => name == column)) { reader } else { none }
+fn read_header(text: Str, columns: [Str]) -> csv.Reader {
+  var reader = csv.named_reader(text, ',')
+  reader.rename_columns(name => name.trim().lower_ascii())
+  if not columns.all(column => reader.names.any(name => name == column)) {
+    fail bad_header(reader.line, columns)
+  }
+
+  reader
+}
+
+fn bad_header(line: Int, columns: [Str]) -> Problem {
+  Problem {
+    line,
+    message: "expected a header with the columns {columns.join(",")} and no name twice",
+  }
 }
 
 fn cell(row: csv.Reader, column: Str) -> Str {
