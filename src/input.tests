@@ -14,6 +14,11 @@ test "a spreadsheet's export is read, with its columns in any order" {
   expect read_drawing(text) == [Stroke { segment: segment(-1, 2, 3, 4), layer: "main, old" }]
 }
 
+test "other columns are ignored, even if they share a name" {
+  expect read_drawing("x1,y1,note,x2,y2,{each("note", "Note")},layer, , \n0,1,a,2,3,b,road,,\n")
+    == [Stroke { segment: segment(0, 1, 2, 3), layer: "road" }]
+}
+
 test "any segment reads back as it was written" (drawn: Segment) {
   text = "{header}{drawn.start.x},{drawn.start.y},{drawn.end.x},{drawn.end.y},road"
   expect read_drawing(text) == [Stroke { segment: drawn, layer: "road" }]
