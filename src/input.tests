@@ -19,6 +19,36 @@ test "other columns are ignored, even if they share a name" {
     == [Stroke { segment: segment(0, 1, 2, 3), layer: "road" }]
 }
 
+// There are few of these, so that two columns often have the same name.
+const other_names: List<Text> = ["note", "Note", " note", "", " ", "x", "layers"]
+
+data OtherColumn { position: Size, name: Size, cell: Text }
+
+fn with_others(names: List<Text>, cells: List<Text>, others: [OtherColumn]) -> Text {
+  var top = names, row = cells, writer = csv.Writer.for_programs(',')
+  for other in others {
+    at = other.position % (top.size + 1)
+    top.insert(at, other_names[other.name % other_names.size])
+    row.insert(at, other.cell)
+  }
+
+  writer.write_row(top)
+  writer.write_row(row)
+  writer.take_text()
+}
+
+test "no other columns change what either file says" (others: List<OtherColumn>) {
+  drawing = with_others(["x1", "y1", "x2", "y2", "layer"], ["0", "1", "2", "3", "road"], others)
+  expect read_drawing(drawing) == [Stroke { segment: segment(0, 1, 2, 3), layer: "road" }]
+  expect read_joins(with_others(["layer", "joins"], ["road", "path"], others))
+    == read_joins("layer,joins\nroad,path\n")
+}
+
+test "a column that's read can't be named twice" {
+  name = each("x1", "Y1", " x2", "y2 ", "layer")
+  expect problem_with("x1,y1,x2,y2,layer,{name}\n0,1,2,3,a,4\n").starts_with("1: expected a header")
+}
+
 test "any segment reads back as it was written" (drawn: Segment) {
   text = "{header}{drawn.start.x},{drawn.start.y},{drawn.end.x},{drawn.end.y},road"
   expect read_drawing(text) == [Stroke { segment: drawn, layer: "road" }]
