@@ -27,39 +27,44 @@ pub fn read_joins(text: Str) -> JoinTable {
   rules
 }
 
-fn each_row(text: Str, columns: [Str], handle: fn(csv.Reader) fails Problem) {
-  {
-    var reader = read_header(text, columns)
-    while reader.next() { handle(reader) }
-  } catch csv.ParseError(e) {
-    fail if e.kind == :duplicate_column {
-      bad_header(e.line, columns)
-    } else {
-      Problem { line: e.line, message: "{e.kind.message()}" }
+// A row's cells, and the header's name for each.
+data Row { line: Int, names: [Text], cells: [Text] }
+
+// This doesn't use csv.named_reader, which refuses a repeated name even in columns that aren't
+// read.
+fn each_row(text: Str, columns: [Str], handle: fn(Row) fails Problem) {
+  var reader = csv.reader(text, ',')
+  names = read_header(edit reader, columns)
+  while next_row(edit reader) {
+    if reader.row.size != names.size {
+      fail Problem { line: reader.line, message: "{csv.ErrorKind.wrong_cell_count.message()}" }
     }
+
+    handle(Row { line: reader.line, names, cells: reader.row })
   }
 }
 
 // The columns are checked here, or a table with one row and no header would pass as an empty one.
-fn read_header(text: Str, columns: [Str]) -> csv.Reader {
-  var reader = csv.named_reader(text, ',')
-  reader.rename_columns(name => name.trim().lower_ascii())
-  if not columns.all(column => reader.names.any(name => name == column)) {
-    fail bad_header(reader.line, columns)
+fn read_header(edit reader: csv.Reader, columns: [Str]) -> List<Text> {
+  has_header = next_row(edit reader)
+  names = reader.row.map(name => name.trim().lower_ascii())
+  if not has_header or columns.any(column => names.count(name => name == column) != 1) {
+    fail Problem {
+      line: reader.line,
+      message: "expected a header with the columns {columns.join(",")}, once each",
+    }
   }
 
-  reader
+  names
 }
 
-fn bad_header(line: Int, columns: [Str]) -> Problem {
-  Problem {
-    line,
-    message: "expected a header with the columns {columns.join(",")} and no name twice",
-  }
+fn next_row(edit reader: csv.Reader) -> Bool {
+  reader.next() catch e { fail Problem { line: e.line, message: "{e.kind.message()}" } }
 }
 
-fn cell(row: csv.Reader, column: Str) -> Str {
-  text = (row.get(column) else panic("the header was checked")).trim()
+fn cell(row: Row, column: Str) -> Str {
+  position = row.names.find_where(name => name == column) else panic("the header was checked")
+  text = row.cells[position].trim()
   if text.is_empty() {
     fail Problem { line: row.line, message: "{column} is blank" }
   }
@@ -67,7 +72,7 @@ fn cell(row: csv.Reader, column: Str) -> Str {
   text
 }
 
-fn coordinate(row: csv.Reader, column: Str) -> Int {
+fn coordinate(row: Row, column: Str) -> Int {
   cell(row, column).to_int() else fail Problem {
     line: row.line,
     message: "{column} has to be a whole number that fits in 64 bits",

@@ -57,7 +57,7 @@ test "any segment reads back as it was written" (drawn: Segment) {
 test "a bad row is refused with its line" {
   expect problem_with("{header}0,0,1,1,a\n\n2,2,2,2,a\n") == "4: both ends are the same point"
   expect problem_with("{header}0,0,1,1, \n") == "2: layer is blank"
-  expect problem_with("{header}0,0,1,1\n")
+  expect problem_with("{header}{each("0,0,1,1", "0,0,1,1,a,b", "0")}\n")
     == "2: a row has a different number of cells than the header"
   expect problem_with("{header}0,{each("1.5", "1e3", "ten", "9223372036854775808")},1,1,a\n")
     == "2: y1 has to be a whole number that fits in 64 bits"
@@ -65,11 +65,11 @@ test "a bad row is refused with its line" {
 
 test "a missing header is refused" {
   expect problem_with(each("", "0,0,1,2,a\n", "0,0,1,1,a\n", "x1,y1,x2,y2\n"))
-    == "1: expected a header with the columns x1,y1,x2,y2,layer and no name twice"
+    == "1: expected a header with the columns x1,y1,x2,y2,layer, once each"
   expect read_joins("road,path\n") fails Problem { line: 1, .. }
   expect read_joins("road,road\n") fails Problem {
     line: 1,
-    message: "expected a header with the columns layer,joins and no name twice",
+    message: "expected a header with the columns layer,joins, once each",
   }
 }
 
