@@ -49,6 +49,8 @@ test "a column that's read can't be named twice" {
   expect problem_with("x1,y1,x2,y2,layer,{name}\n0,1,2,3,a,4\n").starts_with("1: expected a header")
 }
 
+expect read_drawing("{header}0,1,2,3,road\n \n").size == 1
+
 test "any segment reads back as it was written" (drawn: Segment) {
   text = "{header}{drawn.start.x},{drawn.start.y},{drawn.end.x},{drawn.end.y},road"
   expect read_drawing(text) == [Stroke { segment: drawn, layer: "road" }]
