@@ -51,6 +51,37 @@ test "a column that's read can't be named twice" {
 
 expect read_drawing("{header}0,1,2,3,road\n \n").size == 1
 
+table Space   | text: Str {
+  space       | " "
+  tab         | "\t"
+  no_break    | "\u{a0}"
+  ideographic | "\u{3000}"
+}
+
+fn text_of(spaces: [Space]) -> Text { spaces.map(space => space.text).join("") }
+
+data BlankLine { position: Size, spaces: List<Space> }
+
+fn with_blanks(rows: List<Text>, blanks: [BlankLine], line_end: Str) -> Text {
+  var lines = rows
+  for blank in blanks {
+    lines.insert(blank.position % (lines.size + 1), text_of(blank.spaces))
+  }
+
+  lines.join(line_end)
+}
+
+test "no blank lines change what either file says" (blanks: List<BlankLine>, is_crlf: Bool) {
+  line_end = if is_crlf { "\r\n" } else { "\n" }
+  drawing = with_blanks(["x1,y1,x2,y2,layer", "0,1,2,3,road", "4,5,6,7,path"], blanks, line_end)
+  expect read_drawing(drawing) == [
+    Stroke { segment: segment(0, 1, 2, 3), layer: "road" },
+    Stroke { segment: segment(4, 5, 6, 7), layer: "path" },
+  ]
+  expect read_joins(with_blanks(["layer,joins", "road,path"], blanks, line_end))
+    == read_joins("layer,joins\nroad,path\n")
+}
+
 test "any segment reads back as it was written" (drawn: Segment) {
   text = "{header}{drawn.start.x},{drawn.start.y},{drawn.end.x},{drawn.end.y},road"
   expect read_drawing(text) == [Stroke { segment: drawn, layer: "road" }]
