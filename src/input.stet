@@ -58,8 +58,14 @@ fn read_header(edit reader: csv.Reader, columns: [Str]) -> List<Text> {
   names
 }
 
+// Skips blank lines. The reader itself only skips those that are empty.
 fn next_row(edit reader: csv.Reader) -> Bool {
-  reader.next() catch e { fail Problem { line: e.line, message: "{e.kind.message()}" } }
+  loop {
+    has_row = reader.next() catch e { fail Problem { line: e.line, message: "{e.kind.message()}" } }
+
+    if not has_row { return false }
+    if not (reader.row is [only] and only.is_blank()) { return true }
+  }
 }
 
 fn cell(row: Row, column: Str) -> Str {
