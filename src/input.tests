@@ -82,6 +82,18 @@ test "no blank lines change what either file says" (blanks: List<BlankLine>, is_
     == read_joins("layer,joins\nroad,path\n")
 }
 
+test "any kind of space around a heading or a cell is dropped" {
+  pad = each(Space.all).text
+  expect read_joins("layer,joins\nroad{pad},{pad}path\n").may_join("road", "path")
+  expect read_drawing("{pad}x1,y1,x2,y2,layer{pad}\n{pad}0,1{pad},2,3,{pad}a{pad}b{pad}\n")
+    == [Stroke { segment: segment(0, 1, 2, 3), layer: "a{pad}b" }]
+}
+
+test "a layer with no visible name is refused" {
+  expect problem_with("{header}0,0,1,1,{each("\u{a0}", "\u{b}", "\u{200b}")}\n")
+    == "2: layer is blank"
+}
+
 test "any segment reads back as it was written" (drawn: Segment) {
   text = "{header}{drawn.start.x},{drawn.start.y},{drawn.end.x},{drawn.end.y},road"
   expect read_drawing(text) == [Stroke { segment: drawn, layer: "road" }]
