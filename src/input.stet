@@ -1,5 +1,6 @@
 // Reads the drawing and the table of layers, which are both CSV with a header row.
 import csv
+import unicode
 import ./geometry { GridPoint, Segment }
 import ./joins { JoinTable }
 import ./network { Stroke }
@@ -30,8 +31,7 @@ pub fn read_joins(text: Str) -> JoinTable {
 // A row's cells, and the header's name for each.
 data Row { line: Int, names: [Text], cells: [Text] }
 
-// This doesn't use csv.named_reader, which refuses a repeated name even in columns that aren't
-// read.
+// csv.named_reader won't do here, as it refuses a repeated name even in columns that aren't read.
 fn each_row(text: Str, columns: [Str], handle: fn(Row) fails Problem) {
   var reader = csv.reader(text, ',')
   names = read_header(edit reader, columns)
@@ -47,7 +47,7 @@ fn each_row(text: Str, columns: [Str], handle: fn(Row) fails Problem) {
 // The columns are checked here, or a table with one row and no header would pass as an empty one.
 fn read_header(edit reader: csv.Reader, columns: [Str]) -> List<Text> {
   has_header = next_row(edit reader)
-  names = reader.row.map(name => name.trim().lower_ascii())
+  names = reader.row.map(name => unicode.trim(name).lower_ascii())
   if not has_header or columns.any(column => names.count(name => name == column) != 1) {
     fail Problem {
       line: reader.line,
@@ -62,7 +62,6 @@ fn read_header(edit reader: csv.Reader, columns: [Str]) -> List<Text> {
 fn next_row(edit reader: csv.Reader) -> Bool {
   loop {
     has_row = reader.next() catch e { fail Problem { line: e.line, message: "{e.kind.message()}" } }
-
     if not has_row { return false }
     if not (reader.row is [only] and only.is_blank()) { return true }
   }
@@ -70,8 +69,8 @@ fn next_row(edit reader: csv.Reader) -> Bool {
 
 fn cell(row: Row, column: Str) -> Str {
   position = row.names.find_where(name => name == column) else panic("the header was checked")
-  text = row.cells[position].trim()
-  if text.is_empty() {
+  text = unicode.trim(row.cells[position])
+  if text.is_blank() {
     fail Problem { line: row.line, message: "{column} is blank" }
   }
 
