@@ -37,6 +37,20 @@ pub spec fn changes_at(point: Point, segment: Segment, segments: [Segment]) -> B
   any other in segments { are_collinear(segment, other) and other.has_end_at(point) }
 }
 
+// None does so strictly between the two points.
+pub spec fn is_unchanged_between(
+  from: Point,
+  to: Point,
+  segment: Segment,
+  segments: [Segment],
+) -> Bool {
+  opaque
+
+  every point: Point {
+    if precedes(from, point) and precedes(point, to) { not changes_at(point, segment, segments) }
+  }
+}
+
 // A point meeting starts and ends at its point.
 pub spec fn Meeting.start(self) -> Point {
   match @place {
@@ -63,6 +77,7 @@ pub spec fn Meeting.is_true_of(self, segments: [Segment]) -> Bool {
       and are_all_on(@segments, segments, from, to)
       and changes_at(from, segments[@segments[0]], segments)
       and changes_at(to, segments[@segments[0]], segments)
+      and is_unchanged_between(from, to, segments[@segments[0]], segments)
   }
 }
 

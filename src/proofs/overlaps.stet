@@ -17,6 +17,22 @@ spec fn leads(k: Int, segments: [Segment], point: Point) -> Bool {
   0 <= k < segments.size and every j in 0..k { not run_together(segments[k], segments[j], point) }
 }
 
+// Nothing has started or ended on the segment's line after `from`, up to and including `reached`.
+spec fn is_unchanged_since(
+  from: Point,
+  reached: Point,
+  segment: Segment,
+  segments: [Segment],
+) -> Bool {
+  opaque
+
+  every point: Point {
+    if precedes(from, point) and not precedes(reached, point) {
+      not changes_at(point, segment, segments)
+    }
+  }
+}
+
 spec fn Finder.knows_starts(self, segments: [Segment], reached: Point) -> Bool {
   every k in 0..segments.size, j in 0..segments.size {
     if k != j and run_together(segments[k], segments[j], reached) and leads(k, segments, reached) {
@@ -25,6 +41,7 @@ spec fn Finder.knows_starts(self, segments: [Segment], reached: Point) -> Bool {
         and segments[k].holds(from)
         and segments[j].holds(from)
         and changes_at(from, segments[k], segments)
+        and is_unchanged_since(from, reached, segments[k], segments)
     }
   }
 }
@@ -168,6 +185,33 @@ proof fn contacts_show_changes(contacts: [Contact], segments: [Segment], at: Poi
   }
 }
 
+// Every change is at a stop, so there's none between one stop and the next.
+proof fn unchanged_to_stop(
+  from: Point,
+  reached: Point,
+  stop: Stop,
+  a: Segment,
+  segments: [Segment],
+) {
+  require stop.follows(reached, segments), is_unchanged_since(from, reached, a, segments)
+  claim is_unchanged_between(from, stop.at, a, segments)
+  claim changes_at(stop.at, a, segments) or is_unchanged_since(from, stop.at, a, segments)
+
+  prove every point: Point {
+    if changes_at(point, a, segments) { sweep.needs_stop(segments, point) }
+  }
+
+  prove every point: Point {
+    if coincide(point, stop.at) {
+      changes_at(point, a, segments) == changes_at(stop.at, a, segments)
+    }
+  } by {
+    prove every b in segments { b.has_end_at(point) == b.has_end_at(stop.at) } by {
+      geometry.scale_is_ignored(b, point, stop.at)
+    }
+  }
+}
+
 // One stop, with the Finder before and after it, and the meetings before it and at it.
 pub spec data Step {
   segments: List<Segment>,
@@ -222,6 +266,7 @@ proof fn overlap_is_true(step: Step, index: Int) {
     first.holds(at),
     changes_at(from, first, segments)
   geometry.points_are_ordered(from, step.reached, at)
+  unchanged_to_stop(from, step.reached, step.stop, first, segments)
   prove every other in segments {
     run_together(first, other, step.reached) == (other.holds(from) and other.holds(at))
   } by {
@@ -418,11 +463,17 @@ proof fn overlaps_at_stop(step: Step) {
         and segments[k].holds(from)
         and segments[j].holds(from)
         and changes_at(from, segments[k], segments)
+        and is_unchanged_since(from, at, segments[k], segments)
     }
   } by {
     start_is_noted(step, k, j)
     if step.now.overlap_starts.get(k) is some(from) {
       geometry.points_are_ordered(from, step.reached, at)
+      if changes_at(at, segments[k], segments) {
+        prove is_unchanged_since(from, at, segments[k], segments)
+      } else {
+        unchanged_to_stop(from, step.reached, step.stop, segments[k], segments)
+      }
     }
   }
 
