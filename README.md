@@ -71,7 +71,7 @@ are on `build` in src/network.stet and `Chain.pieces` in src/chain.stet.
 - Wherever two segments have a point in common, a meeting covers that point and lists them both.
 - Every meeting is really there, so a near miss makes none. It has its exact place, the kind that's
   described above, and just the segments that are on the whole of it. An overlap begins and ends
-  where some segment along its line does, and none does so inside it.
+  where some segment along its line does, and none does so inside it. No overlap is listed twice.
 - A point has one crossing, T or shared end if two segments have just that point in common, however
   many more are there, and otherwise it has none.
 - In every meeting, each pair of layers that may not join is reported as forbidden, and no other.
@@ -97,7 +97,6 @@ printed fraction's denominator is positive, and some indexes and sums.
 Only tested:
 
 - That a run finishes, and passes those checks.
-- That an overlap isn't listed twice.
 - The order of overlaps that end at one point, and of junctions at one point. That a forbidden
   meeting names its pairs of layers in order, and once each.
 - Reading the CSV, reducing fractions, writing the JSON and the exit codes.

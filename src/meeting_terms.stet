@@ -111,10 +111,16 @@ pub spec fn cover_all(found: [Meeting], segments: [Segment]) -> Bool {
 }
 
 // Meetings go by their later end. All but the last to end at a point are overlaps, so no point has
-// two meetings.
+// two meetings. Those overlaps have no segment in common, so none is listed twice.
 pub spec fn are_in_order(found: [Meeting]) -> Bool {
   every j in 0..found.size, i in 0..j {
     precedes(found[i].end(), found[j].end())
-      or (coincide(found[i].end(), found[j].end()) and found[i].place is :overlap(_, _))
+      or (coincide(found[i].end(), found[j].end())
+        and found[i].place is :overlap(_, _)
+        and (found[j].place is :point(_, _) or share_no_segment(found[i], found[j])))
   }
+}
+
+pub spec fn share_no_segment(a: Meeting, b: Meeting) -> Bool {
+  every i in a.segments { not b.segments.has(i) }
 }

@@ -38,6 +38,7 @@ pub fn Finder.meetings_at(edit self, stop: Stop) -> List<Meeting> {
 fn Finder.overlaps_ending_at(edit self, stop: Stop) -> List<Meeting> {
   proved require are_by_line(stop.contacts)
   claim every meeting in result { meeting.place is :overlap(_, _) }
+  claim overlaps_are_apart(result)
   claim tracks_overlaps(old self, self, result, stop.contacts, stop.at)
 
   var found = List<Meeting>()
@@ -47,6 +48,7 @@ fn Finder.overlaps_ending_at(edit self, stop: Stop) -> List<Meeting> {
     // The first `done` contacts are whole lines, and have been dealt with.
     invariant are_lines_from(done, stop.contacts, lines[index..]),
       tracks_overlaps(old self, self, found, stop.contacts[..done], stop.at)
+    invariant overlaps_are_apart(found)
 
     spec (was, earlier) = (self, found)
     proof next_line(done, stop.contacts, lines[index..])

@@ -126,6 +126,9 @@ proof fn one_more_line(
   require tracks_overlaps(first, was, earlier, done, at), tracks_overlaps(was, now, made, line, at)
   require are_apart(done, line)
   claim tracks_overlaps(first, now, earlier + made, done + line, at)
+  claim every a in earlier, b in made {
+    if a.place is :overlap(_, _) and b.place is :overlap(_, _) { share_no_segment(a, b) }
+  }
 
   prove every contact in done {
     has_end_on(contact.line, done + line) == has_end_on(contact.line, done)

@@ -40,6 +40,13 @@ pub spec fn are_made_at(made: [Meeting], stop: Stop) -> Bool {
       }
     })
     and (kind_among(stop.contacts) is none or any meeting in made { meeting.place is :point(_, _) })
+    and overlaps_are_apart(made)
+}
+
+pub spec fn overlaps_are_apart(made: [Meeting]) -> Bool {
+  every j in 0..made.size, i in 0..j {
+    made[j].place is :point(_, _) or share_no_segment(made[i], made[j])
+  }
 }
 
 // The meetings are right so far, and none is missing at a point that the sweep has reached.
