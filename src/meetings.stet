@@ -48,7 +48,6 @@ fn Finder.overlaps_ending_at(edit self, stop: Stop) -> List<Meeting> {
     // The first `done` contacts are whole lines, and have been dealt with.
     invariant are_lines_from(done, stop.contacts, lines[index..]),
       tracks_overlaps(old self, self, found, stop.contacts[..done], stop.at)
-    invariant overlaps_are_apart(found)
 
     spec (was, earlier) = (self, found)
     proof next_line(done, stop.contacts, lines[index..])

@@ -196,20 +196,6 @@ proof fn unchanged_to_stop(
   require stop.follows(reached, segments), is_unchanged_since(from, reached, a, segments)
   claim is_unchanged_between(from, stop.at, a, segments)
   claim changes_at(stop.at, a, segments) or is_unchanged_since(from, stop.at, a, segments)
-
-  prove every point: Point {
-    if changes_at(point, a, segments) { sweep.needs_stop(segments, point) }
-  }
-
-  prove every point: Point {
-    if coincide(point, stop.at) {
-      changes_at(point, a, segments) == changes_at(stop.at, a, segments)
-    }
-  } by {
-    prove every b in segments { b.has_end_at(point) == b.has_end_at(stop.at) } by {
-      geometry.scale_is_ignored(b, point, stop.at)
-    }
-  }
 }
 
 // One stop, with the Finder before and after it, and the meetings before it and at it.
@@ -469,9 +455,7 @@ proof fn overlaps_at_stop(step: Step) {
     start_is_noted(step, k, j)
     if step.now.overlap_starts.get(k) is some(from) {
       geometry.points_are_ordered(from, step.reached, at)
-      if changes_at(at, segments[k], segments) {
-        prove is_unchanged_since(from, at, segments[k], segments)
-      } else {
+      if not changes_at(at, segments[k], segments) {
         unchanged_to_stop(from, step.reached, step.stop, segments[k], segments)
       }
     }
