@@ -58,10 +58,13 @@ Segments are numbered from 1, in the drawing's order. Each coordinate is a fract
 - `forbidden` repeats each meeting that has layers that may not join, and names those pairs.
 
 It exits with 0 once the network is written, even if some meetings are forbidden. 1 is a mistake in
-a file, 2 a wrong option or a file that can't be read, and 3 output that couldn't be written.
+a file, 2 a wrong option or a file that can't be read, and 3 output that couldn't be written. If
+its reader goes away, as `head` does, it exits with 141.
 
-100,000 short segments take under a second. A crowded drawing takes 3 to 20 seconds and about 300 MB
-for each million meetings, and larger coordinates are the slower.
+100,000 short segments take under a second. A crowded drawing takes 5 to 25 seconds and about 300 MB
+for each million meetings, and larger coordinates are the slower. Time also grows with the square of
+the number of segments that one vertical line cuts: 100,000 long parallel ones take under 2 seconds,
+and 400,000 take about 25.
 
 ## What's proved, and what's tested
 
@@ -76,9 +79,10 @@ are on `build` in src/network.stet and `Chain.pieces` in src/chain.stet.
   many more are there, and otherwise it has none.
 - In every meeting, each pair of layers that may not join is reported as forbidden, and no other.
 - A segment is split only where it meets one whose layer it may join.
-- Two segments that may join share a junction wherever they cross or touch, and at the ends of their
-  overlap. A chain of allowed joins links all the layers of a junction, so unrelated ones are never
-  merged, and no segment is in two junctions at one point.
+- Two segments that may join share a junction wherever they cross or touch, and at both ends of the
+  whole stretch that those two share. A chain of allowed joins links all the layers of a junction,
+  so unrelated ones are never merged, but two that may not join can be linked by a third (see
+  NOTES.md). No segment is in two junctions at one point.
 - A segment's pieces run from its start to its end along its own line, with no gap, no doubling
   back and no empty piece. Their ends name just the junctions that list the segment, each at its
   own place.

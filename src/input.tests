@@ -102,6 +102,7 @@ test "any segment reads back as it was written" (drawn: Segment) {
 test "a bad row is refused with its line" {
   expect problem_with("{header}0,0,1,1,a\n\n2,2,2,2,a\n") == "4: both ends are the same point"
   expect problem_with("{header}0,0,1,1, \n") == "2: layer is blank"
+  expect problem_with("{header},,,,\n") == "2: x1 is blank"
   expect problem_with("{header}{each("0,0,1,1", "0,0,1,1,a,b", "0")}\n")
     == "2: a row has a different number of cells than the header"
   expect problem_with("{header}0,{each("1.5", "1e3", "ten", "9223372036854775808")},1,1,a\n")
