@@ -2,17 +2,7 @@
 
 ## Open questions
 
-- **May a layer join itself without being listed?** No. The table is taken literally, so `road,road`
-  needs a row like any other pair. That lets a table forbid a layer from touching itself, and a
-  forgotten row shows up as forbidden meetings.
-- **What if A may join B, and B may join C, but A may not join C, and all three meet at a point?**
-  They share one junction, since both allowed joins are made, and the meeting is also reported as
-  forbidden for A and C. The alternative, joining nothing there, would drop joins that the table
-  allows.
-- **Is a segment whose two ends are the same point an error?** Yes. It has no direction and no
-  pieces, so the drawing is refused, with the number of that line.
-- **Is a row of only commas, as a spreadsheet writes for an empty row, a blank line?** No. It's
-  refused for its first blank cell. The alternative is to skip it.
+None.
 
 ## Rules that always hold
 
@@ -24,8 +14,21 @@
    and no empty piece.
 6. No meeting of layers that may not join goes unreported.
 
+With `--bridge D`:
+
+7. The drawing's segments never move.
+8. Any two of the drawing's segments that may join and come within D of each other end up in one
+   part, or are the `links` of a blocked bridge.
+9. No bridge meets a segment or bridge whose layer it may not join.
+10. Adding the bridges to the end of the drawing, and running without the option, gives the same
+    pieces, junctions, meetings and forbidden meetings.
+
 ## Other rules
 
+- If A may join B, and B may join C, but A may not join C, and all three meet at a point, they share
+  one junction, and the meeting is also reported as forbidden for A and C.
+- A segment whose two ends are the same point has the drawing refused. So does a row of only commas,
+  for its first blank cell.
 - An overlap ends wherever the set of segments that cover it changes, so three staggered segments
   make several overlaps. A segment that crosses an overlap doesn't end it.
 - The ends of an overlap aren't also a T or a shared end. A point is a meeting only if two segments
@@ -49,3 +52,20 @@
 - A quoted cell can't have a space outside its quotes.
 - The first mistake in either file stops the run, with its line, and no network is printed. The
   table is read first. A file that isn't UTF-8 is refused as a whole, with no line.
+
+### Bridges
+
+- Each end of the drawing's segments, loose or not, takes a turn, in the drawing's order and start
+  before end. Its targets are the drawing's other segments that are within D of it and whose layer
+  its own may join. They're taken nearest first, and on a tie the lowest number first.
+- A target is skipped if it's already connected nearby: a chain leads to it from the end's segment,
+  in which each segment or earlier bridge comes within D of that end, and meets and may join the
+  next. The places where they meet needn't be within D.
+- A bridge runs from the end to the target's nearest point. Each coordinate that isn't whole is
+  rounded away from the end's, so a bridge may poke through its target, and be longer than D.
+- A bridge takes the end's layer if that may join itself, and otherwise the target's.
+- A bridge that would meet any segment or earlier bridge whose layer it may not join is blocked,
+  even by one that's further than D from the end. It's listed but not made, and the next target is
+  tried. It stays listed if a later bridge connects the two, and a gap that's blocked from both
+  sides is listed twice. Between two layers that don't join themselves, the target itself blocks it.
+- Bridges take no turn, and are never targets.
