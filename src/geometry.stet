@@ -1,7 +1,7 @@
 // Exact points and segments. Nothing here is rounded, so a near miss is never taken for a meeting.
 import ./whole { Sign, Whole, sign_of }
 
-part proofs/geometry, proofs/order, proofs/stacking
+part distance, proofs/geometry, proofs/order, proofs/stacking
 
 // A point with whole coordinates, such as a segment's end.
 pub data GridPoint { x: Int, y: Int }
@@ -164,6 +164,19 @@ pub fn crossing(a: Segment, b: Segment) -> Point? {
   proof inside_when_straddling(a, b, point)
   proof inside_when_straddling(b, a, point)
   point
+}
+
+// True if the two have any point in common.
+pub fn Segment.meets(self, other: Segment) -> Bool {
+  @has_corner(other.start)
+    or @has_corner(other.end)
+    or other.has_corner(@start)
+    or other.has_corner(@end)
+    or (@is_astride(other) and other.is_astride(self))
+}
+
+fn Segment.has_corner(self, corner: GridPoint) -> Bool {
+  corner == @start or corner == @end or @has_inside(corner.point())
 }
 
 fn Segment.is_astride(self, other: Segment) -> Bool {

@@ -87,6 +87,19 @@ pub fn Whole.abs(self) -> Whole {
   if @sign() < 0 { Whole(0).minus(self) } else { self }
 }
 
+// Divides, and rounds away from zero.
+pub fn Whole.divided_outward(self, divisor: Whole) -> Whole {
+  require divisor.sign() > 0
+
+  // Rounding down takes a negative number away from zero.
+  negative = Whole(0).minus(@abs())
+  division = negative.to_big().div_rem_floor(divisor.to_big()) else panic("the divisor isn't 0")
+  quotient = Whole.from_big(division.quotient)
+  if @sign() < 0 { quotient } else { quotient.abs() }
+}
+
+pub fn Whole.to_int(self) -> Int? { @to_big().to_int() }
+
 // Writes a fraction in its lowest terms, as in "-7/2", or as "3" if it's whole.
 pub fn fraction_text(numerator: Whole, denominator: Whole) -> Text {
   require denominator.sign() > 0

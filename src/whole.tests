@@ -9,6 +9,9 @@ expect fraction_text(Whole(-14), Whole(4)) == "-7/2"
 expect fraction_text(Whole(-12), Whole(4)) == "-3"
 expect fraction_text(Whole(0), Whole(9)) == "0"
 
+expect [-7, -6, 0, 1, 6, 7].map(n => Whole(n).divided_outward(Whole(3)).to_int())
+  == [-3, -2, 0, 1, 2, 3]
+
 test "arithmetic goes on past an i128, and comes back" {
   low = Int.min_value()
   huge = product([low, low, low])

@@ -1,0 +1,54 @@
+// How far a grid point is from a segment, and where a bridge from it would land.
+part of geometry
+
+// An exact straight-line distance, whose square is `square / scale`.
+pub type Distance { square: Whole, scale: Whole }
+
+// Returns -1 if this is the shorter, and 0 if the two are the same.
+pub fn Distance.compare(self, other: Distance) -> Sign {
+  @square.times(other.scale).compare(other.square.times(@scale))
+}
+
+pub fn Distance.is_at_most(self, limit: Int) -> Bool {
+  @square.compare(Whole(limit).times(Whole(limit)).times(@scale)) <= 0
+}
+
+pub fn Segment.distance_to(self, corner: GridPoint) -> Distance {
+  if @end_nearest_to(corner) is some(end) {
+    return Distance { square: squared_distance(corner, end), scale: Whole(1) }
+  }
+
+  offset = @offset(corner.point())
+  Distance { square: offset.times(offset), scale: squared_distance(@start, @end) }
+}
+
+// The segment's nearest point to the corner. Each coordinate that isn't whole is rounded away from
+// the corner's, so a straight line from there reaches the segment, and may poke through it.
+pub fn Segment.landing_from(self, corner: GridPoint) -> GridPoint {
+  if @end_nearest_to(corner) is some(end) { return end }
+
+  (offset, scale) = (@offset(corner.point()), squared_distance(@start, @end))
+  x = Whole(corner.x).plus(@rise().times(offset).divided_outward(scale))
+  y = Whole(corner.y).minus(@run().times(offset).divided_outward(scale))
+  GridPoint {
+    x: x.to_int() else panic("it's between the two ends' coordinates"),
+    y: y.to_int() else panic("it's between the two ends' coordinates"),
+  }
+}
+
+// Returns none if the segment's nearest point is between its ends.
+fn Segment.end_nearest_to(self, corner: GridPoint) -> GridPoint? {
+  if @advance(@start, corner).sign() <= 0 { return @start }
+  if @advance(@end, corner).sign() >= 0 { @end } else { none }
+}
+
+// The dot product that's positive if going from one point to the other goes the segment's way.
+fn Segment.advance(self, from: GridPoint, to: GridPoint) -> Whole {
+  (across, up) = (Whole(to.x).minus(Whole(from.x)), Whole(to.y).minus(Whole(from.y)))
+  @run().times(across).plus(@rise().times(up))
+}
+
+fn squared_distance(from: GridPoint, to: GridPoint) -> Whole {
+  (across, up) = (Whole(to.x).minus(Whole(from.x)), Whole(to.y).minus(Whole(from.y)))
+  across.times(across).plus(up.times(up))
+}
