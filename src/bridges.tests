@@ -1,0 +1,96 @@
+import ./helpers { segment, table_of }
+
+fn stroke(layer: Str, x1: Int, y1: Int, x2: Int, y2: Int) -> Stroke {
+  Stroke { segment: segment(x1, y1, x2, y2), layer }
+}
+
+fn Bridge.label(self) -> Text {
+  (from, to) = (@stroke.segment.start, @stroke.segment.end)
+  "{@stroke.layer} ({from.x} {from.y}) to ({to.x} {to.y}) {@source}-{@target}"
+}
+
+// The bridges that were made, and then those that were blocked.
+fn Bridged.labels(self) -> List<Text> {
+  @made.map(bridge => bridge.label())
+    + @blocked.map(each => "{each.bridge.label()} blocked by {each.by}")
+}
+
+// Paths and drives each join roads and each other, but not themselves.
+fn town(reach: Reach, drawing: [Stroke]) -> List<Text> {
+  rules = table_of([
+    ("road", "road"),
+    ("rail", "rail"),
+    ("road", "path"),
+    ("road", "drive"),
+    ("path", "drive"),
+  ])
+
+  build(drawing, rules, reach).labels()
+}
+
+test "a gap of exactly the reach is bridged, and just once" {
+  drawing = [stroke("road", -20, 0, 0, 0), stroke("road", 3, 4, 20, 4)]
+  expect town(5, drawing) == ["road (0 0) to (3 4) 0-1"]
+  expect town(each(0, 4), drawing).is_empty()
+}
+
+test "the nearest target is first, and its bridge can connect a further one" {
+  expect town(3, [
+    stroke("road", 0, -20, 0, 0),
+    stroke("road", 0, 3, 20, 3),
+    stroke("road", -20, 2, 0, 2),
+    stroke("road", 0, 2, 0, 20),
+  ]) == ["road (0 0) to (0 2) 0-2"]
+}
+
+test "segments that are only connected far from the gap are bridged" {
+  (first, last) = (stroke("road", 0, 0, 20, 0), stroke("road", 20, 9, 0, 2))
+  expect town(2, [first, stroke("road", 20, 0, 20, 9), last]) == ["road (0 0) to (0 2) 0-2"]
+}
+
+test "segments that meet each other aren't bridged, however far from the gap they do" {
+  expect town(2, [stroke("road", 0, 0, 90, 0), stroke("road", 90, 0, 0, 2)]).is_empty()
+}
+
+test "a bridge takes the target's layer if the end's doesn't join itself" {
+  expect town(1, [stroke("path", 0, 9, 0, 1), stroke("road", -9, 0, 9, 0)])
+    == ["road (0 1) to (0 0) 0-1"]
+}
+
+test "between layers that don't join themselves, the target is in the way" {
+  expect town(1, [stroke("path", -9, 0, 0, 0), stroke("drive", 1, 0, 9, 0)])
+    == ["drive (0 0) to (1 0) 0-1 blocked by [1]", "path (1 0) to (0 0) 1-0 blocked by [0]"]
+}
+
+test "an earlier bridge can be in the way" {
+  expect town(2, [
+    stroke("rail", 0, -9, 0, -1),
+    stroke("rail", 0, 1, 0, 9),
+    stroke("road", -9, 0, -1, 0),
+    stroke("road", 1, 0, 9, 0),
+  ])
+    == [
+      "rail (0 -1) to (0 1) 0-1",
+      "road (-1 0) to (1 0) 2-3 blocked by [4]",
+      "road (1 0) to (-1 0) 3-2 blocked by [4]",
+    ]
+}
+
+test "what a bridge would poke into is in the way, even if it's out of reach" {
+  expect town(1, [
+    stroke("road", -9, -9, 0, 0),
+    stroke("road", -9, 10, 10, -9),
+    stroke("rail", 1, 1, 9, 9),
+  ]) == ["road (0 0) to (1 1) 0-1 blocked by [2]"]
+}
+
+test "the largest reach spans half of the 64-bit range" {
+  (low, high) = (Int.min_value(), Int.max_value())
+  drawing = [
+    stroke("road", low, low, low, low + 1),
+    stroke("road", 0, low, 0, low + 1),
+    stroke("road", high, low, high, low + 1),
+  ]
+
+  expect town(high, drawing) == ["road (0 {low}) to ({high} {low}) 1-2"]
+}
