@@ -1,4 +1,6 @@
+import random
 import ./helpers { segment, table_of }
+import ./model
 
 fn stroke(layer: Str, x1: Int, y1: Int, x2: Int, y2: Int) -> Stroke {
   Stroke { segment: segment(x1, y1, x2, y2), layer }
@@ -93,4 +95,47 @@ test "the largest reach spans half of the 64-bit range" {
   ]
 
   expect town(high, drawing) == ["road (0 {low}) to ({high} {low}) 1-2"]
+}
+
+fn expect_model(lines: List<model.Line>, allowed: List<(Text, Text)>, reach: Reach) {
+  drawing = lines.map(l => stroke(l.layer, l.x1, l.y1, l.x2, l.y2))
+  bridged = build(drawing, table_of(allowed), reach)
+  expect bridged.labels() + bridged.parts.map(members => "part {members}")
+    == model.bridging_of(lines, allowed, reach)
+}
+
+// A small grid makes ties, and bridges that get in each other's way, common.
+type Small = Int where -4 <= it <= 4
+type Layer = road | rail | path
+data Drawn { from: (Small, Small), to: (Small, Small), layer: Layer } where from != to
+
+// The model is very slow, so these are bounded. A reach of 12 spans the grid.
+type Sketch = List<Drawn> where it.size <= 10
+type Pairs = List<(Layer, Layer)> where it.size <= 9
+type SmallReach = Int where 0 <= it <= 12
+
+test "matches the model on a small grid" (drawn: Sketch, allowed: Pairs, reach: SmallReach) {
+  lines = drawn.map(d => model.Line {
+    x1: d.from.0,
+    y1: d.from.1,
+    x2: d.to.0,
+    y2: d.to.1,
+    layer: d.layer.name,
+  })
+
+  expect_model(lines, allowed.map(((a, b)) => ("{a}", "{b}")), reach)
+}
+
+test "matches the model on scattered drawings" {
+  var rng = random.new(each(0..5))
+  (width, longest, reach) = each((12, 2, 1), (30, 4, 3), (30, 15, 2), (50, 3, 9))
+  var lines = List<model.Line>()
+  while lines.size < 40 {
+    (x1, y1) = (rng.below(width), rng.below(width))
+    (x2, y2) = (x1 - longest + rng.below(2 * longest + 1), y1 + rng.below(longest + 1))
+    layer = "{rng.below(4)}"
+    if (x1, y1) != (x2, y2) { lines.push(model.Line { x1, y1, x2, y2, layer }) }
+  }
+
+  expect_model(lines, [("0", "0"), ("0", "1"), ("2", "1"), ("0", "3"), ("3", "3")], reach)
 }

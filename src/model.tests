@@ -171,3 +171,87 @@ pub fn facts_of(lines: List<Line>, allowed: List<(Text, Text)>) -> List<Text> {
   for index, line in lines { add_pieces(edit facts, index, line, junctions) }
   facts
 }
+
+fn Line.nearest_to(self, end: Spot) -> Spot {
+  (across, up) = (@x2 - @x1, @y2 - @y1)
+  w = across * across + up * up
+  along = ((end.x - @x1) * across + (end.y - @y1) * up).clamp(0, w)
+  spot(@x1 * w + across * along, @y1 * w + up * along, w)
+}
+
+// The square of the distance, as a numerator and a denominator.
+fn Line.remoteness(self, end: Spot) -> (Int, Int) {
+  p = @nearest_to(end)
+  ((p.x - end.x * p.w).pow(2) + (p.y - end.y * p.w).pow(2), p.w * p.w)
+}
+
+fn Line.is_within(self, reach: Int, end: Spot) -> Bool {
+  (top, bottom) = @remoteness(end)
+  top <= reach * reach * bottom
+}
+
+fn is_nearer(a: Line, b: Line, end: Spot) -> Bool {
+  (first, second) = (a.remoteness(end), b.remoteness(end))
+  first.0 * second.1 < second.0 * first.1
+}
+
+fn rounded_away(top: Int, bottom: Int, from: Int) -> Int {
+  if top > from * bottom { top.ceil_div(bottom) } else { top.floor_div(bottom) }
+}
+
+fn Model.meet(self, i: Int, j: Int) -> Bool { not common_points(@lines[i], @lines[j]).is_empty() }
+
+fn Model.numbers(self) -> List<Int> { List.filled_by(@lines.size, i => i) }
+
+// `first`, and those of `among` that a chain through them leads to.
+fn Model.connected_to(self, first: Int, among: [Int]) -> List<Int> {
+  var members: List<Int> = [first]
+  loop {
+    next = among.filter(i => members.any(j => i == j or (@may_join(i, j) and @meet(i, j))))
+    if next == members { return members }
+    members = next
+  }
+}
+
+// Tries a bridge, and keeps it as the last line unless it's blocked. Returns what it did.
+fn Model.try_bridge(edit self, source: Int, end: Spot, target: Int) -> Text {
+  p = @lines[target].nearest_to(end)
+  (x2, y2) = (rounded_away(p.x, p.w, end.x), rounded_away(p.y, p.w, end.y))
+  layer = copy @lines[if @may_join(source, source) { source } else { target }].layer
+  label = "{layer} {end.label()} to ({x2} {y2}) {source}-{target}"
+
+  earlier = @numbers()
+  @lines.push(Line { x1: end.x, y1: end.y, x2, y2, layer })
+  by = earlier.filter(i => @meet(i, earlier.size) and not @may_join(i, earlier.size))
+  if by.is_empty() { return label }
+  _ = @lines.pop()
+  "{label} blocked by {by}"
+}
+
+// Returns a line of text for each bridge, then each blocked one, and then each part.
+pub fn bridging_of(drawing: List<Line>, allowed: List<(Text, Text)>, reach: Int) -> List<Text> {
+  var model = Model { lines: drawing, allowed }, tried = List<Text>()
+  drawn = model.numbers()
+  for source, line in drawing {
+    for end in line.ends() {
+      var targets = drawn.filter(i => {
+        i != source and drawing[i].is_within(reach, end) and model.may_join(source, i)
+      })
+
+      targets.sort_with((i, j) => is_nearer(drawing[i], drawing[j], end))
+      for target in targets {
+        near = model.numbers().filter(i => model.lines[i].is_within(reach, end))
+        if model.connected_to(source, near).has(target) { continue }
+        tried.push(model.try_bridge(source, end, target))
+      }
+    }
+  }
+
+  var parts = List<List<Int>>()
+  for i in model.numbers() {
+    if not parts.any(each => each.has(i)) { parts.push(model.connected_to(i, model.numbers())) }
+  }
+
+  parts.sort_by(each => (-each.size, each[0]))
+  tried.sorted_by(label => label.contains("blocked")) + parts.map(each => "part {each}")
+}
