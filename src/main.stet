@@ -1,9 +1,10 @@
-// sweep DRAWING --joins TABLE
+// sweep DRAWING --joins TABLE [--bridge D]
 //
 // Only this module reads or writes anything. README.md describes the files.
 import cli
 import io
 import system
+import ./bridges
 import ./input
 import ./network
 import ./report
@@ -12,9 +13,12 @@ import ./report
 data Options {
   drawing: cli.FileOrDash,  // CSV with the columns x1,y1,x2,y2,layer, or - for standard input
   joins: cli.File,          // CSV with the columns layer,joins: a row for each pair that may join
+  bridge: bridges.Reach?,   // close gaps of up to D with new segments, and list the network's parts
 }
 
-Options is cli.Cli { drawing as "DRAWING", joins as "--joins TABLE" }
+Options is cli.Cli {
+  drawing as "DRAWING", joins as "--joins TABLE", bridge as "--bridge D"
+}
 
 data Failure { exit_code: u8, message: Text }
 
@@ -34,12 +38,19 @@ fn load<T: Owned>(path: Path?, parse: fn(Str) -> T fails input.Problem) -> T {
 fn run(options: Options) {
   rules = load(options.joins.path(), input.read_joins)
   strokes = load(options.drawing.path(), input.read_drawing)
-  built = network.build(strokes, rules)
-  io.with_stdout(add => report.write(strokes, built, add)) catch e {
-    fail Failure { exit_code: 3, message: "the output is incomplete: {e}" }
+  if options.bridge is some(reach) {
+    bridged = bridges.build(strokes, rules, reach)
+    io.with_stdout(add => report.write_bridged(bridged, add)) catch e { fail incomplete(e) }
+    io.print_error(report.bridged_summary(bridged))
+  } else {
+    built = network.build(strokes, rules)
+    io.with_stdout(add => report.write(strokes, built, add)) catch e { fail incomplete(e) }
+    io.print_error(report.summary(built))
   }
+}
 
-  io.print_error(report.summary(built))
+fn incomplete(cause: io.Error) -> Failure {
+  Failure { exit_code: 3, message: "the output is incomplete: {cause}" }
 }
 
 fn main() -> u8 {

@@ -94,3 +94,310 @@ test "a reader that goes away ends the tool with 141" with scenarios {
     expect process.wait_for_exit(1m) == 141
   })
 }
+
+fn run_bridged(reach: Str, pairs: Str, rows: Str) -> CommandResult {
+  scenarios.write_file("table", "layer,joins\n{pairs}")
+  run_command("- --joins table --bridge {reach}", input: "{header}{rows}")
+}
+
+test "a gap of exactly D is bridged, and a longer one isn't" with scenarios {
+  with_tool(() => {
+    rows = """
+      0,0,10,0,road
+      13,4,20,4,road
+      -5,1,-20,1,road
+      """
+    expect run_bridged("5", "road,road", rows) == CommandResult {
+      stdout: """
+        \{"pieces":[
+        \{"segment":1,"layer":"road","from":["0","0"],"to":["10","0"],"to_junction":1},
+        \{"segment":2,"layer":"road","from":["13","4"],"to":["20","4"],"from_junction":2},
+        \{"segment":3,"layer":"road","from":["-5","1"],"to":["-20","1"]},
+        \{"segment":4,"layer":"road","from":["10","0"],"to":["13","4"],"from_junction":1,"to_junction":2}
+        ],"junctions":[
+        \{"id":1,"at":["10","0"],"segments":[1,4]},
+        \{"id":2,"at":["13","4"],"segments":[2,4]}
+        ],"meetings":[
+        \{"kind":"shared_end","at":["10","0"],"segments":[1,4]},
+        \{"kind":"shared_end","at":["13","4"],"segments":[2,4]}
+        ],"forbidden":[
+        ],"bridges":[
+        \{"segment":4,"layer":"road","from":["10","0"],"to":["13","4"],"links":[1,2]}
+        ],"blocked":[
+        ],"parts":[
+        \{"segments":[1,2,4]},
+        \{"segments":[3]}
+        ]}
+
+        """,
+      stderr: "4 segments, 4 pieces, 2 junctions, 2 meetings, 0 forbidden, 1 bridge, 0 blocked, 2 parts\n",
+    }
+  })
+}
+
+test "a bridge's end is rounded away, so it pokes through its target" with scenarios {
+  with_tool(() => {
+    rows = """
+      -20,-10,0,0,road
+      -9,10,-9,-3,path
+      """
+    expect run_bridged("3", "road,road\npath,path\npath,road", rows) == CommandResult {
+      stdout: """
+        \{"pieces":[
+        \{"segment":1,"layer":"road","from":["-20","-10"],"to":["-42/5","-21/5"],"to_junction":2},
+        \{"segment":1,"layer":"road","from":["-42/5","-21/5"],"to":["0","0"],"from_junction":2},
+        \{"segment":2,"layer":"path","from":["-9","10"],"to":["-9","-3"],"to_junction":1},
+        \{"segment":3,"layer":"path","from":["-9","-3"],"to":["-42/5","-21/5"],"from_junction":1,"to_junction":2},
+        \{"segment":3,"layer":"path","from":["-42/5","-21/5"],"to":["-8","-5"],"from_junction":2}
+        ],"junctions":[
+        \{"id":1,"at":["-9","-3"],"segments":[2,3]},
+        \{"id":2,"at":["-42/5","-21/5"],"segments":[1,3]}
+        ],"meetings":[
+        \{"kind":"shared_end","at":["-9","-3"],"segments":[2,3]},
+        \{"kind":"crossing","at":["-42/5","-21/5"],"segments":[1,3]}
+        ],"forbidden":[
+        ],"bridges":[
+        \{"segment":3,"layer":"path","from":["-9","-3"],"to":["-8","-5"],"links":[2,1]}
+        ],"blocked":[
+        ],"parts":[
+        \{"segments":[1,2,3]}
+        ]}
+
+        """,
+      stderr: "3 segments, 5 pieces, 2 junctions, 2 meetings, 0 forbidden, 1 bridge, 0 blocked, 1 part\n",
+    }
+  })
+}
+
+test "an end that isn't loose is bridged, and what's connected nearby isn't" with scenarios {
+  with_tool(() => {
+    rows = """
+      0,0,20,0,road
+      10,10,10,-1,road
+      20,0,21,0,road
+      21,0,22,1,road
+      22,1,22,2,road
+      0,-10,5,-2,road
+      5,-2,9,-10,road
+      """
+    expect run_bridged("3", "road,road", rows) == CommandResult {
+      stdout: """
+        \{"pieces":[
+        \{"segment":1,"layer":"road","from":["0","0"],"to":["5","0"],"to_junction":2},
+        \{"segment":1,"layer":"road","from":["5","0"],"to":["10","0"],"from_junction":2,"to_junction":3},
+        \{"segment":1,"layer":"road","from":["10","0"],"to":["20","0"],"from_junction":3,"to_junction":4},
+        \{"segment":2,"layer":"road","from":["10","10"],"to":["10","0"],"to_junction":3},
+        \{"segment":2,"layer":"road","from":["10","0"],"to":["10","-1"],"from_junction":3},
+        \{"segment":3,"layer":"road","from":["20","0"],"to":["21","0"],"from_junction":4,"to_junction":5},
+        \{"segment":4,"layer":"road","from":["21","0"],"to":["22","1"],"from_junction":5,"to_junction":6},
+        \{"segment":5,"layer":"road","from":["22","1"],"to":["22","2"],"from_junction":6},
+        \{"segment":6,"layer":"road","from":["0","-10"],"to":["5","-2"],"to_junction":1},
+        \{"segment":7,"layer":"road","from":["5","-2"],"to":["9","-10"],"from_junction":1},
+        \{"segment":8,"layer":"road","from":["5","-2"],"to":["5","0"],"from_junction":1,"to_junction":2}
+        ],"junctions":[
+        \{"id":1,"at":["5","-2"],"segments":[6,7,8]},
+        \{"id":2,"at":["5","0"],"segments":[1,8]},
+        \{"id":3,"at":["10","0"],"segments":[1,2]},
+        \{"id":4,"at":["20","0"],"segments":[1,3]},
+        \{"id":5,"at":["21","0"],"segments":[3,4]},
+        \{"id":6,"at":["22","1"],"segments":[4,5]}
+        ],"meetings":[
+        \{"kind":"shared_end","at":["5","-2"],"segments":[6,7,8]},
+        \{"kind":"t","at":["5","0"],"segments":[1,8]},
+        \{"kind":"crossing","at":["10","0"],"segments":[1,2]},
+        \{"kind":"shared_end","at":["20","0"],"segments":[1,3]},
+        \{"kind":"shared_end","at":["21","0"],"segments":[3,4]},
+        \{"kind":"shared_end","at":["22","1"],"segments":[4,5]}
+        ],"forbidden":[
+        ],"bridges":[
+        \{"segment":8,"layer":"road","from":["5","-2"],"to":["5","0"],"links":[6,1]}
+        ],"blocked":[
+        ],"parts":[
+        \{"segments":[1,2,3,4,5,6,7,8]}
+        ]}
+
+        """,
+      stderr: "8 segments, 11 pieces, 6 junctions, 6 meetings, 0 forbidden, 1 bridge, 0 blocked, 1 part\n",
+    }
+  })
+}
+
+test "a bridge may take its target's layer, and a blocked one isn't an error" with scenarios {
+  with_tool(() => {
+    rows = """
+      0,0,30,0,main
+      10,10,10,2,service
+      20,10,20,2,service
+      0,-1,30,-1,fence
+      25,-10,25,-2,service
+      """
+    expect run_bridged("2", "main,main\nmain,service", rows) == CommandResult {
+      stdout: """
+        \{"pieces":[
+        \{"segment":1,"layer":"main","from":["0","0"],"to":["10","0"],"to_junction":1},
+        \{"segment":1,"layer":"main","from":["10","0"],"to":["20","0"],"from_junction":1,"to_junction":3},
+        \{"segment":1,"layer":"main","from":["20","0"],"to":["30","0"],"from_junction":3},
+        \{"segment":2,"layer":"service","from":["10","10"],"to":["10","2"],"to_junction":2},
+        \{"segment":3,"layer":"service","from":["20","10"],"to":["20","2"],"to_junction":4},
+        \{"segment":4,"layer":"fence","from":["0","-1"],"to":["30","-1"]},
+        \{"segment":5,"layer":"service","from":["25","-10"],"to":["25","-2"]},
+        \{"segment":6,"layer":"main","from":["10","2"],"to":["10","0"],"from_junction":2,"to_junction":1},
+        \{"segment":7,"layer":"main","from":["20","2"],"to":["20","0"],"from_junction":4,"to_junction":3}
+        ],"junctions":[
+        \{"id":1,"at":["10","0"],"segments":[1,6]},
+        \{"id":2,"at":["10","2"],"segments":[2,6]},
+        \{"id":3,"at":["20","0"],"segments":[1,7]},
+        \{"id":4,"at":["20","2"],"segments":[3,7]}
+        ],"meetings":[
+        \{"kind":"t","at":["10","0"],"segments":[1,6]},
+        \{"kind":"shared_end","at":["10","2"],"segments":[2,6]},
+        \{"kind":"t","at":["20","0"],"segments":[1,7]},
+        \{"kind":"shared_end","at":["20","2"],"segments":[3,7]}
+        ],"forbidden":[
+        ],"bridges":[
+        \{"segment":6,"layer":"main","from":["10","2"],"to":["10","0"],"links":[2,1]},
+        \{"segment":7,"layer":"main","from":["20","2"],"to":["20","0"],"links":[3,1]}
+        ],"blocked":[
+        \{"layer":"main","from":["25","-2"],"to":["25","0"],"links":[5,1],"by":[4]}
+        ],"parts":[
+        \{"segments":[1,2,3,6,7]},
+        \{"segments":[4]},
+        \{"segments":[5]}
+        ]}
+
+        """,
+      stderr: "7 segments, 9 pieces, 4 junctions, 4 meetings, 0 forbidden, 2 bridges, 1 blocked, 3 parts\n",
+    }
+  })
+}
+
+test "one end can have two bridges, with the lowest target first on a tie" with scenarios {
+  with_tool(() => {
+    rows = """
+      0,0,-20,0,road
+      0,2,0,20,road
+      2,0,20,0,road
+      0,-2,0,-20,rail
+      """
+    expect run_bridged("2", "road,road\nrail,rail", rows) == CommandResult {
+      stdout: """
+        \{"pieces":[
+        \{"segment":1,"layer":"road","from":["0","0"],"to":["-20","0"],"from_junction":1},
+        \{"segment":2,"layer":"road","from":["0","2"],"to":["0","20"],"from_junction":2},
+        \{"segment":3,"layer":"road","from":["2","0"],"to":["20","0"],"from_junction":3},
+        \{"segment":4,"layer":"rail","from":["0","-2"],"to":["0","-20"]},
+        \{"segment":5,"layer":"road","from":["0","0"],"to":["0","2"],"from_junction":1,"to_junction":2},
+        \{"segment":6,"layer":"road","from":["0","0"],"to":["2","0"],"from_junction":1,"to_junction":3}
+        ],"junctions":[
+        \{"id":1,"at":["0","0"],"segments":[1,5,6]},
+        \{"id":2,"at":["0","2"],"segments":[2,5]},
+        \{"id":3,"at":["2","0"],"segments":[3,6]}
+        ],"meetings":[
+        \{"kind":"shared_end","at":["0","0"],"segments":[1,5,6]},
+        \{"kind":"shared_end","at":["0","2"],"segments":[2,5]},
+        \{"kind":"shared_end","at":["2","0"],"segments":[3,6]}
+        ],"forbidden":[
+        ],"bridges":[
+        \{"segment":5,"layer":"road","from":["0","0"],"to":["0","2"],"links":[1,2]},
+        \{"segment":6,"layer":"road","from":["0","0"],"to":["2","0"],"links":[1,3]}
+        ],"blocked":[
+        ],"parts":[
+        \{"segments":[1,2,3,5,6]},
+        \{"segments":[4]}
+        ]}
+
+        """,
+      stderr: "6 segments, 6 pieces, 3 junctions, 3 meetings, 0 forbidden, 2 bridges, 0 blocked, 2 parts\n",
+    }
+  })
+}
+
+test "--bridge 0 just reports the parts" with scenarios {
+  with_tool(() => {
+    rows = """
+      5,20,5,10,rail
+      0,0,10,0,road
+      5,-5,5,5,rail
+      10,0,10,9,road
+      11,0,20,0,road
+      """
+    expect run_bridged("0", "road,road\nrail,rail", rows) == CommandResult {
+      stdout: """
+        \{"pieces":[
+        \{"segment":1,"layer":"rail","from":["5","20"],"to":["5","10"]},
+        \{"segment":2,"layer":"road","from":["0","0"],"to":["10","0"],"to_junction":1},
+        \{"segment":3,"layer":"rail","from":["5","-5"],"to":["5","5"]},
+        \{"segment":4,"layer":"road","from":["10","0"],"to":["10","9"],"from_junction":1},
+        \{"segment":5,"layer":"road","from":["11","0"],"to":["20","0"]}
+        ],"junctions":[
+        \{"id":1,"at":["10","0"],"segments":[2,4]}
+        ],"meetings":[
+        \{"kind":"crossing","at":["5","0"],"segments":[2,3]},
+        \{"kind":"shared_end","at":["10","0"],"segments":[2,4]}
+        ],"forbidden":[
+        \{"kind":"crossing","at":["5","0"],"segments":[2,3],"layers":[["rail","road"]]}
+        ],"bridges":[
+        ],"blocked":[
+        ],"parts":[
+        \{"segments":[2,4]},
+        \{"segments":[1]},
+        \{"segments":[3]},
+        \{"segments":[5]}
+        ]}
+
+        """,
+      stderr: "5 segments, 5 pieces, 1 junction, 2 meetings, 1 forbidden, 0 bridges, 0 blocked, 4 parts\n",
+    }
+  })
+}
+
+test "a bridge is exact on a segment that spans the 64-bit range" with scenarios {
+  with_tool(() => {
+    rows = """
+      -9223372036854775807,-9223372036854775807,9223372036854775807,9223372036854775807,road
+      0,9223372036854775807,0,3,road
+      """
+    expect run_bridged("3", "road,road", rows) == CommandResult {
+      stdout: """
+        \{"pieces":[
+        \{"segment":1,"layer":"road","from":["-9223372036854775807","-9223372036854775807"],"to":["3/2","3/2"],"to_junction":2},
+        \{"segment":1,"layer":"road","from":["3/2","3/2"],"to":["9223372036854775807","9223372036854775807"],"from_junction":2},
+        \{"segment":2,"layer":"road","from":["0","9223372036854775807"],"to":["0","3"],"to_junction":1},
+        \{"segment":3,"layer":"road","from":["0","3"],"to":["3/2","3/2"],"from_junction":1,"to_junction":2},
+        \{"segment":3,"layer":"road","from":["3/2","3/2"],"to":["2","1"],"from_junction":2}
+        ],"junctions":[
+        \{"id":1,"at":["0","3"],"segments":[2,3]},
+        \{"id":2,"at":["3/2","3/2"],"segments":[1,3]}
+        ],"meetings":[
+        \{"kind":"shared_end","at":["0","3"],"segments":[2,3]},
+        \{"kind":"crossing","at":["3/2","3/2"],"segments":[1,3]}
+        ],"forbidden":[
+        ],"bridges":[
+        \{"segment":3,"layer":"road","from":["0","3"],"to":["2","1"],"links":[2,1]}
+        ],"blocked":[
+        ],"parts":[
+        \{"segments":[1,2,3]}
+        ]}
+
+        """,
+      stderr: "3 segments, 5 pieces, 2 junctions, 2 meetings, 0 forbidden, 1 bridge, 0 blocked, 1 part\n",
+    }
+  })
+}
+
+test "D has to be a whole number from 0 to the largest of 64 bits" with scenarios {
+  with_tool(() => {
+    for reach in ["2.5", "-1", "9223372036854775808", "1e3", "0x10", "ten", ""] {
+      refused = run_bridged(reach, "road,road", "0,0,10,0,road")
+      expect refused.exit_code == 2 and refused.stdout == "" and refused.stderr.contains("bridge")
+    }
+
+    expect run_bridged("9223372036854775807", "road,road", "0,0,10,0,road").exit_code == 0
+  })
+}
+
+test "an empty drawing has no parts" with scenarios {
+  with_tool(() => {
+    expect run_bridged("1", "", "").stderr.ends_with(", 0 bridges, 0 blocked, 0 parts\n")
+  })
+}

@@ -3,6 +3,7 @@
 // Segments and junctions are numbered from 1. A coordinate is a string, such as "-7/2" or "3",
 // since a JSON number can't hold a fraction, and many readers would round a large one.
 import json { Json }
+import ./bridges { Bridge, Bridged }
 import ./chain { Piece }
 import ./meetings { Meeting }
 import ./network { Network, Stroke }
@@ -29,7 +30,49 @@ data MeetingRecord is Json {
   layers: List<(Text, Text)>? = none,
 }
 
+// A bridge that was made has a `segment`, and one that was blocked has `by`.
+data BridgeRecord is Json {
+  segment: Int? = none,
+  layer: Text,
+  from: Coordinates,
+  to: Coordinates,
+  links: (Int, Int),
+  by: List<Int>? = none,
+}
+
+data PartRecord is Json { segments: List<Int> }
+
 pub fn write<E>(strokes: [Stroke], built: Network, add: fn([u8]) fails E) {
+  write_network(strokes, built, add)
+  add("\n]}\n")
+}
+
+pub fn write_bridged<E>(bridged: Bridged, add: fn([u8]) fails E) {
+  write_network(bridged.strokes, bridged.network, add)
+
+  add("\n],\"bridges\":[")
+  drawn_count = bridged.strokes.size - bridged.made.size
+  for index, bridge in bridged.made {
+    record = BridgeRecord { ..bridge_record(bridge), segment: drawn_count + index + 1 }
+    add(line_for(index, json.encode(record)))
+  }
+
+  add("\n],\"blocked\":[")
+  for index, each in bridged.blocked {
+    record = BridgeRecord { ..bridge_record(each.bridge), by: numbered(each.by) }
+    add(line_for(index, json.encode(record)))
+  }
+
+  add("\n],\"parts\":[")
+  for index, members in bridged.parts {
+    add(line_for(index, json.encode(PartRecord { segments: numbered(members) })))
+  }
+
+  add("\n]}\n")
+}
+
+// Leaves the last list open.
+fn write_network<E>(strokes: [Stroke], built: Network, add: fn([u8]) fails E) {
   add("\{\"pieces\":[")
   var written = 0
   for index, each in built.chains {
@@ -60,8 +103,6 @@ pub fn write<E>(strokes: [Stroke], built: Network, add: fn([u8]) fails E) {
     record = MeetingRecord { ..meeting_record(built.meetings[each.meeting]), layers: each.layers }
     add(line_for(index, json.encode(record)))
   }
-
-  add("\n]}\n")
 }
 
 // The record at `index` in a list, after the comma that ends the one before it.
@@ -95,6 +136,15 @@ fn meeting_record(meeting: Meeting) -> MeetingRecord {
   }
 }
 
+fn bridge_record(bridge: Bridge) -> BridgeRecord {
+  BridgeRecord {
+    layer: bridge.stroke.layer,
+    from: bridge.stroke.segment.start.point().coordinates(),
+    to: bridge.stroke.segment.end.point().coordinates(),
+    links: (bridge.source + 1, bridge.target + 1),
+  }
+}
+
 pub fn summary(built: Network) -> Text {
   pieces = built.chains.sum(each => each.cuts.size + 1)
   [
@@ -103,5 +153,14 @@ pub fn summary(built: Network) -> Text {
     built.junctions.size.with_noun("junction", "junctions"),
     built.meetings.size.with_noun("meeting", "meetings"),
     "{built.forbidden.size.with_commas()} forbidden",
+  ].join(", ")
+}
+
+pub fn bridged_summary(bridged: Bridged) -> Text {
+  [
+    summary(bridged.network),
+    bridged.made.size.with_noun("bridge", "bridges"),
+    "{bridged.blocked.size.with_commas()} blocked",
+    bridged.parts.size.with_noun("part", "parts"),
   ].join(", ")
 }
