@@ -47,7 +47,7 @@ fn Bounds.at(self, edge: Edge) -> Int {
   }
 }
 
-pub data Entry { id: Size, bounds: Bounds }
+data Entry { id: Size, bounds: Bounds }
 
 // A fork's bounds cover all that's below it. Entries go in `low` if that edge is before `middle`.
 pub type BoxTree =
@@ -56,7 +56,12 @@ pub type BoxTree =
 
 const leaf_size = 8
 
-pub fn BoxTree.of(take entries: List<Entry>) -> BoxTree {
+// Each segment's id is its position.
+pub fn BoxTree.of(segments: [Segment]) -> BoxTree {
+  divide(List.filled_by(segments.size, id => Entry { id, bounds: Bounds.of(segments[id]) }))
+}
+
+fn divide(take entries: List<Entry>) -> BoxTree {
   if entries.size <= leaf_size { return :leaf(entries) }
 
   var bounds = entries[0].bounds
@@ -67,7 +72,7 @@ pub fn BoxTree.of(take entries: List<Entry>) -> BoxTree {
   entries.sort_by_int(entry => entry.bounds.at(edge))
   high = entries.split_off(entries.size / 2)
   middle = high[0].bounds.at(edge)
-  :fork(bounds, edge, middle, BoxTree.of(entries), BoxTree.of(high))
+  :fork(bounds, edge, middle, divide(entries), divide(high))
 }
 
 fn spread(entries: [Entry], edge: Edge) -> i128 {
@@ -81,27 +86,27 @@ fn spread(entries: [Entry], edge: Edge) -> i128 {
 }
 
 // Leaves aren't divided again, so this suits entries that are spread much as the first ones were.
-pub fn BoxTree.add(edit self, entry: Entry) {
+pub fn BoxTree.add(edit self, id: Size, added: Bounds) {
   match edit self {
-    :leaf(entries) => entries.push(entry)
+    :leaf(entries) => entries.push(Entry { id, bounds: added })
     :fork(bounds, edge, middle, low, high) => {
-      bounds = bounds.union(entry.bounds)
-      if entry.bounds.at(edge) < middle { low.add(entry) } else { high.add(entry) }
+      bounds = bounds.union(added)
+      if added.at(edge) < middle { low.add(id, added) } else { high.add(id, added) }
     }
   }
 }
 
-// Returns the entries in no particular order.
-pub fn BoxTree.touching(self, area: Bounds) -> List<Entry> {
-  var found = List<Entry>()
+// Returns the entries' ids, in no particular order.
+pub fn BoxTree.touching(self, area: Bounds) -> List<Size> {
+  var found = List<Size>()
   @collect(area, edit found)
   found
 }
 
-fn BoxTree.collect(self, area: Bounds, edit found: List<Entry>) {
+fn BoxTree.collect(self, area: Bounds, edit found: List<Size>) {
   match self {
     :leaf(entries) => for entry in entries {
-      if entry.bounds.touches(area) { found.push(entry) }
+      if entry.bounds.touches(area) { found.push(entry.id) }
     }
     :fork(bounds, _, _, low, high) => if bounds.touches(area) {
       low.collect(area, edit found)

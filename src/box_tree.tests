@@ -13,20 +13,20 @@ test "the largest margin reaches the edge of the range" {
     == Bounds { left: 5 - high, right: high, bottom: Int.min_value(), top: high - 5 }
 }
 
-fn random_bounds(edit rng: random.Rng, longest: Int) -> Bounds {
-  (left, bottom) = (rng.below(50), rng.below(50))
-  Bounds { left, right: left + rng.below(longest), bottom, top: bottom + rng.below(longest) }
+fn random_segment(edit rng: random.Rng, longest: Int) -> Segment {
+  (x, y) = (rng.below(50), rng.below(50))
+  segment(x, y, x + 1 + rng.below(longest), y - rng.below(longest))
 }
 
 test "finds what a search of every entry does, including those added later" {
   var rng = random.new(1)
   (first_count, longest) = (each(0, 9, 200), each(1, 5, 50))
-  entries = List.filled_by(300, id => Entry { id, bounds: random_bounds(edit rng, longest) })
-  var tree = BoxTree.of(entries[..first_count])
-  for entry in entries[first_count..] { tree.add(entry) }
+  segments = List.filled_by(300, _ => random_segment(edit rng, longest))
+  ids = List.filled_by(300, id => Size(id))
+  var tree = BoxTree.of(segments[..first_count])
+  for id in ids[first_count..] { tree.add(id, Bounds.of(segments[id])) }
   for _ in 0..100 {
-    area = random_bounds(edit rng, 6)
-    expect tree.touching(area).sorted_by(entry => entry.id)
-      == entries.filter(entry => entry.bounds.touches(area))
+    area = Bounds.of(random_segment(edit rng, 6))
+    expect tree.touching(area).sorted() == ids.filter(id => Bounds.of(segments[id]).touches(area))
   }
 }

@@ -1,5 +1,5 @@
 // Closes the small gaps in a drawing with new segments, called bridges. NOTES.md has the rules.
-import ./box_tree { Bounds, BoxTree, Entry }
+import ./box_tree { Bounds, BoxTree }
 import ./geometry { Distance, GridPoint, Segment }
 import ./joins { JoinTable }
 import ./nearby { Search }
@@ -55,8 +55,8 @@ type Builder {
 }
 
 fn Builder.new(drawing: [Stroke], reach: Reach) -> Builder {
-  entries = List.filled_by(drawing.size, id => Entry { id, bounds: Bounds.of(drawing[id].segment) })
-  Builder { reach, drawn_count: drawing.size, strokes: drawing, tree: BoxTree.of(entries) }
+  tree = BoxTree.of(drawing.map(stroke => stroke.segment))
+  Builder { reach, drawn_count: drawing.size, strokes: drawing, tree }
 }
 
 fn Builder.take_turn(edit self, source: Size, end: GridPoint, rules: JoinTable) {
@@ -64,7 +64,7 @@ fn Builder.take_turn(edit self, source: Size, end: GridPoint, rules: JoinTable) 
   targets = @targets_among(others, source, end, rules)
   var search = Search(source, others)
   for target in targets {
-    if search.reaches(target, @strokes, rules) { continue }
+    if search.reaches(target, @strokes, @tree, rules) { continue }
 
     stroke = stroke_between(@strokes[source], end, @strokes[target], rules)
     bridge = Bridge { stroke, source, target }
@@ -74,9 +74,9 @@ fn Builder.take_turn(edit self, source: Size, end: GridPoint, rules: JoinTable) 
 }
 
 // The other strokes, including bridges, that are within reach of an end of `source`.
-fn Builder.others_near(self, source: Size, end: GridPoint) -> List<Entry> {
-  @tree.touching(Bounds.around(end, @reach)).filter(entry => {
-    entry.id != source and @strokes[entry.id].segment.distance_to(end).is_at_most(@reach)
+fn Builder.others_near(self, source: Size, end: GridPoint) -> List<Size> {
+  @tree.touching(Bounds.around(end, @reach)).filter(id => {
+    id != source and @strokes[id].segment.distance_to(end).is_at_most(@reach)
   })
 }
 
@@ -85,16 +85,16 @@ data Target { id: Size, distance: Distance }
 // Returns them nearest first, and on a tie the lowest first.
 fn Builder.targets_among(
   self,
-  others: [Entry],
+  others: [Size],
   source: Size,
   end: GridPoint,
   rules: JoinTable,
 ) -> List<Size> {
   var targets = List<Target>()
-  for entry in others {
-    other = @strokes[entry.id]
-    if entry.id < @drawn_count and rules.may_join(@strokes[source].layer, other.layer) {
-      targets.push(Target { id: entry.id, distance: other.segment.distance_to(end) })
+  for id in others {
+    other = @strokes[id]
+    if id < @drawn_count and rules.may_join(@strokes[source].layer, other.layer) {
+      targets.push(Target { id, distance: other.segment.distance_to(end) })
     }
   }
 
@@ -113,7 +113,6 @@ fn stroke_between(source: Stroke, end: GridPoint, target: Stroke, rules: JoinTab
 // A bridge may poke through its target, so what's in its way needn't be within reach of its end.
 fn Builder.obstacles_to(self, bridge: Stroke, rules: JoinTable) -> List<Size> {
   @tree.touching(Bounds.of(bridge.segment))
-    .map(entry => entry.id)
     .filter(id => is_in_the_way(@strokes[id], bridge, rules))
     .sorted()
 }
@@ -125,7 +124,7 @@ fn is_in_the_way(other: Stroke, bridge: Stroke, rules: JoinTable) -> Bool {
 // Returns the bridge's position among the strokes.
 fn Builder.make(edit self, take bridge: Bridge) -> Size {
   id = @strokes.size
-  @tree.add(Entry { id, bounds: Bounds.of(bridge.stroke.segment) })
+  @tree.add(id, Bounds.of(bridge.stroke.segment))
   @strokes.push(bridge.stroke)
   @made.push(bridge)
   id
