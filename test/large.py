@@ -12,12 +12,13 @@ from itertools import combinations, zip_longest
 JOINS = {("road", "road"), ("path", "road"), ("pipe", "pipe")}
 
 
-def run(segments, stdout=subprocess.PIPE):
+def run(segments, stdout=subprocess.PIPE, reach=None):
     with open("joins.csv", "w") as file:
         file.write("layer,joins\n" + "".join(f"{a},{b}\n" for a, b in JOINS))
     rows = "".join(f"{a[0]},{a[1]},{b[0]},{b[1]},{layer}\n" for a, b, layer in segments)
+    options = [] if reach is None else ["--bridge", str(reach)]
     return subprocess.run(
-        [os.environ["PROGRAM"], "-", "--joins", "joins.csv"],
+        [os.environ["PROGRAM"], "-", "--joins", "joins.csv", *options],
         input="x1,y1,x2,y2,layer\n" + rows,
         stdout=stdout, stderr=subprocess.PIPE, text=True, check=True, timeout=300,
     )
@@ -213,8 +214,104 @@ def expect_every_kind(meetings):
     assert any(len(m["segments"]) > 2 and "/" in "".join(m.get("at", [])) for m in meetings)
 
 
-def expect_summary(segments, expected):
-    summary = run(segments, subprocess.DEVNULL).stderr
+def nearest_point(a, b, p):
+    across, up = b[0] - a[0], b[1] - a[1]
+    t = Fraction((p[0] - a[0]) * across + (p[1] - a[1]) * up, across**2 + up**2)
+    t = min(max(t, 0), 1)
+    return a[0] + t * across, a[1] + t * up
+
+
+def near_to(end, reach, segments):
+    """The segments within reach of an end, as (the distance's square, number, nearest point)."""
+    x, y = end
+    for number, (a, b, _) in enumerate(segments, 1):
+        if (a[0] < x - reach > b[0]) or (a[0] > x + reach < b[0]):
+            continue
+        if (a[1] < y - reach > b[1]) or (a[1] > y + reach < b[1]):
+            continue
+        at = nearest_point(a, b, end)
+        if (square := (at[0] - x) ** 2 + (at[1] - y) ** 2) <= reach**2:
+            yield square, number, at
+
+
+def connected(first, neighbors_of):
+    reached = [first]
+    for number in reached:
+        reached += set(neighbors_of(number)) - set(reached)
+    return sorted(reached)
+
+
+def expected_bridges(drawing, reach):
+    """The records of the bridges and the blocked ones, and the drawing with its bridges added."""
+    segments, made, blocked = list(drawing), [], []
+
+    def joined(i, j):
+        first, second = segments[i - 1], segments[j - 1]
+        return may_join(first[2], second[2]) and common_points(*first[:2], *second[:2])
+
+    for source, (*ends, own) in enumerate(drawing, 1):
+        for end in ends:
+            near = sorted(near_to(end, reach, segments))
+            numbers = [number for _, number, _ in near]
+            for _, target, at in near:
+                theirs = segments[target - 1][2]
+                if target > len(drawing) or not may_join(own, theirs):
+                    continue
+                if target in connected(source, lambda i: [j for j in numbers if joined(i, j)]):
+                    continue
+                to = tuple(math.ceil(n) if n > was else math.floor(n) for n, was in zip(at, end))
+                layer = own if may_join(own, own) else theirs
+                record = {"layer": layer, "from": texts(end), "to": texts(to)}
+                record["links"] = [source, target]
+                by = [
+                    number for number, (a, b, other) in enumerate(segments, 1)
+                    if not may_join(layer, other) and common_points(end, to, a, b)
+                ]
+                if by:
+                    blocked.append({**record, "by": by})
+                else:
+                    segments.append((end, to, layer))
+                    numbers.append(len(segments))
+                    made.append({"segment": len(segments), **record})
+    return made, blocked, segments
+
+
+def expected_parts(count, junctions):
+    neighbors = defaultdict(set)
+    for junction in junctions:
+        for number in junction["segments"]:
+            neighbors[number].update(junction["segments"])
+    left, parts = set(range(1, count + 1)), []
+    while left:
+        parts.append(connected(min(left), lambda number: neighbors[number]))
+        left -= set(parts[-1])
+    return [{"segments": part} for part in sorted(parts, key=lambda part: (-len(part), part))]
+
+
+def check_bridges(drawing, reach):
+    """Checks the three lists that --bridge adds, and rules 7 to 10 of NOTES.md."""
+    network = json.loads(run(drawing, reach=reach).stdout)
+    made, blocked, segments = expected_bridges(drawing, reach)
+    assert len(made) > 20 and len(blocked) > 20, "the drawing has too few gaps to show much"
+    expect_records(network.pop("bridges"), made)
+    expect_records(network.pop("blocked"), blocked)
+    parts = network.pop("parts")
+    expect_records(parts, expected_parts(len(segments), network["junctions"]))
+    assert network == json.loads(run(segments).stdout)
+
+    for i, j, _ in touching_pairs(segments):
+        assert j <= len(drawing) or may_join(segments[i - 1][2], segments[j - 1][2])
+
+    part_of = {number: part["segments"][0] for part in parts for number in part["segments"]}
+    excused = {frozenset(record["links"]) for record in blocked}
+    for i, (a, b, layer) in enumerate(drawing, 1):
+        for _, j, _ in [*near_to(a, reach, drawing), *near_to(b, reach, drawing)]:
+            if may_join(layer, drawing[j - 1][2]):
+                assert part_of[i] == part_of[j] or {i, j} in excused
+
+
+def expect_summary(segments, expected, reach=None):
+    summary = run(segments, subprocess.DEVNULL, reach).stderr
     assert summary == expected + "\n", summary
 
 
@@ -234,4 +331,16 @@ expect_summary(
     [((0, i), (1001, i), "road") for i in range(1, 1001)]
     + [((i, 0), (i, 1001), "path") for i in range(1, 1001)],
     "2,000 segments, 2,002,000 pieces, 1,000,000 junctions, 1,000,000 meetings, 0 forbidden",
+)
+
+check_bridges(scatter(1000, 50, 4), 2)
+check_bridges(scatter(600, 2**63, 2**60), 2**58)
+check_bridges(lattice(600, (STEP - 1, 0), (0, STEP - 7), nudged=0.5), 1)
+
+# Each row's 500 dashes are joined by 499 bridges, and the rows are out of each other's reach.
+expect_summary(
+    [((10 * i, 4 * row), (10 * i + 7, 4 * row), "road") for row in range(200) for i in range(500)],
+    "199,800 segments, 199,800 pieces, 199,600 junctions, 199,600 meetings, 0 forbidden, "
+    "99,800 bridges, 0 blocked, 200 parts",
+    reach=3,
 )
