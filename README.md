@@ -66,6 +66,44 @@ for each million meetings, and larger coordinates are the slower. Time also grow
 the number of segments that one vertical line cuts: 100,000 long parallel ones take under 2 seconds,
 and 400,000 take about 25.
 
+## Bridging gaps
+
+    tmp/main example/drawing.csv --joins example/joins.csv --bridge 2
+
+`--bridge D` closes gaps with new segments, called bridges. D is a whole number from 0 to
+9223372036854775807. **Choose D smaller than any gap that's meant to be there.** The drawing's
+segments never move, and a near miss is still no meeting.
+
+Each end is bridged to the segments that it may join and that are a straight-line distance of D or
+less from it, unless they're already connected nearby. A bridge that would meet a layer that it may
+not join is blocked, and isn't made. NOTES.md has the exact rules.
+
+Bridges are numbered on from the last segment, and count as segments in the four lists above and in
+the totals. Three more lists follow `forbidden`:
+
+    ],"bridges":[
+    {"segment":5,"layer":"main","from":["10","2"],"to":["10","0"],"links":[2,1]}
+    ],"blocked":[
+    {"layer":"main","from":["25","-2"],"to":["25","0"],"links":[4,1],"by":[3]}
+    ],"parts":[
+    {"segments":[1,2,5]},
+    {"segments":[3]},
+    {"segments":[4]}
+    ]}
+
+- `bridges` are in the order that they were made. `links` is the end's segment, and then its target.
+- `blocked` are in the order that they were tried, and `by` has the segments in the way. A gap may
+  be blocked from both sides, and is then listed twice. They don't change the exit code.
+- `parts` are the largest sets of segments that junctions connect. The one with the most segments is
+  first, and on a tie the one with the lowest segment. `--bridge 0` just reports the parts.
+
+The totals gain, for example, `, 1 bridge, 1 blocked, 3 parts`.
+
+With a small D, 100,000 short segments take 1 to 5 seconds. Each end is compared with every segment
+whose upright bounding box is within D of it, so time grows with the square of the segments when
+most are. 5,000 that share one end take about 8 seconds, and 10,000 long diagonal ones side by side
+take about 20. A D that spans a whole plan of 3,000 takes about 30.
+
 ## What's proved, and what's tested
 
 These are proved of the network that the command builds, for any drawing and any table. The claims
