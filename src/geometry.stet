@@ -1,7 +1,7 @@
 // Exact points and segments. Nothing here is rounded, so a near miss is never taken for a meeting.
 import ./whole { Sign, Whole, sign_of }
 
-part distance, proofs/geometry, proofs/order, proofs/stacking
+part distance, proofs/geometry, proofs/order, proofs/stacking, proofs/touching
 
 // A point with whole coordinates, such as a segment's end.
 pub data GridPoint { x: Int, y: Int }
@@ -71,6 +71,11 @@ pub spec fn Segment.has_end_at(self, point: Point) -> Bool {
 // The point is on the segment, and may be one of its ends.
 pub spec fn Segment.holds(self, point: Point) -> Bool {
   @has_end_at(point) or @passes_through(point)
+}
+
+pub spec fn share_a_point(a: Segment, b: Segment) -> Bool {
+  opaque
+  any point: Point { a.holds(point) and b.holds(point) }
 }
 
 pub fn GridPoint.point(self) -> Point {
@@ -166,8 +171,10 @@ pub fn crossing(a: Segment, b: Segment) -> Point? {
   point
 }
 
-// True if the two have any point in common.
 pub fn Segment.meets(self, other: Segment) -> Bool {
+  claim result == share_a_point(self, other)
+
+  proof ways_to_meet(self, other)
   @has_corner(other.start)
     or @has_corner(other.end)
     or other.has_corner(@start)
@@ -176,6 +183,8 @@ pub fn Segment.meets(self, other: Segment) -> Bool {
 }
 
 fn Segment.has_corner(self, corner: GridPoint) -> Bool {
+  claim result == @holds_corner(corner)
+
   corner == @start or corner == @end or @has_inside(corner.point())
 }
 

@@ -11,6 +11,21 @@ pub proof fn product_returns(a: Whole, b: Whole) {
   few_limbs(a.to_big().magnitude)
 }
 
+pub proof fn sum_returns(a: Whole, b: Whole) {
+  require a.is_bounded(), b.is_bounded()
+  claim a.plus(b) returns _, a.minus(b) returns _
+
+  few_limbs(a.to_big().magnitude)
+  few_limbs(b.to_big().magnitude)
+}
+
+pub proof fn abs_returns(a: Whole) {
+  require a.is_bounded()
+  claim a.abs() returns _
+
+  sum_returns(Whole(0), a)
+}
+
 proof fn few_limbs(n: big.Nat) {
   claim if n.limbs.size > 4 { n.value() >= (1 << 256) }
 
