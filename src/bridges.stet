@@ -76,7 +76,7 @@ fn Builder.take_turn(edit self, source: Size, end: GridPoint, rules: JoinTable) 
 // The other strokes, including bridges, that are within reach of an end of `source`.
 fn Builder.others_near(self, source: Size, end: GridPoint) -> List<Size> {
   @tree.touching(Bounds.around(end, @reach)).filter(id => {
-    id != source and @strokes[id].segment.distance_to(end).is_at_most(@reach)
+    id != source and @strokes[id].segment.comes_within(end, @reach)
   })
 }
 

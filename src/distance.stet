@@ -1,6 +1,31 @@
 // How far a grid point is from a segment, and where a bridge from it would land.
 part of geometry
 
+// The fraction `share / total` of the way from a segment's start to its end.
+pub spec data Fraction { share: Int, total: Int }
+
+// The point that's that far along the segment is `limit` or less from the corner.
+pub spec fn Segment.is_within_at(self, at: Fraction, corner: GridPoint, limit: Int) -> Bool {
+  0 <= at.share <= at.total
+    and is_short(
+      (@start.x - corner.x) * at.total + @across() * at.share,
+      (@start.y - corner.y) * at.total + @up() * at.share,
+      at.total,
+      limit,
+    )
+}
+
+// The distance from (0, 0) to (x / scale, y / scale) is `limit` or less.
+pub spec fn is_short(x: Int, y: Int, scale: Int, limit: Int) -> Bool {
+  opaque
+  scale > 0 and x * x + y * y <= limit * limit * scale * scale
+}
+
+pub spec fn Segment.is_within(self, corner: GridPoint, limit: Int) -> Bool {
+  opaque
+  any at: Fraction { @is_within_at(at, corner, limit) }
+}
+
 // An exact straight-line distance, whose square is `square / scale`.
 pub type Distance { square: Whole, scale: Whole }
 
@@ -9,7 +34,14 @@ pub fn Distance.compare(self, other: Distance) -> Sign {
   @square.times(other.scale).compare(other.square.times(@scale))
 }
 
-pub fn Distance.is_at_most(self, limit: Int) -> Bool {
+pub fn Segment.comes_within(self, corner: GridPoint, limit: Int) -> Bool {
+  claim result == @is_within(corner, limit)
+
+  proof nearest_point_decides(self, corner, limit)
+  @distance_to(corner).is_at_most(limit)
+}
+
+fn Distance.is_at_most(self, limit: Int) -> Bool {
   @square.compare(Whole(limit).times(Whole(limit)).times(@scale)) <= 0
 }
 
@@ -38,17 +70,30 @@ pub fn Segment.landing_from(self, corner: GridPoint) -> GridPoint {
 
 // Returns none if the segment's nearest point is between its ends.
 fn Segment.end_nearest_to(self, corner: GridPoint) -> GridPoint? {
+  claim result
+    == if @dot(@start, corner) <= 0 {
+      some(@start)
+    } else if @dot(@end, corner) >= 0 {
+      some(@end)
+    } else {
+      none
+    }
+
   if @advance(@start, corner).sign() <= 0 { return @start }
   if @advance(@end, corner).sign() >= 0 { @end } else { none }
 }
 
 // The dot product that's positive if going from one point to the other goes the segment's way.
 fn Segment.advance(self, from: GridPoint, to: GridPoint) -> Whole {
+  claim result.value() == @dot(from, to)
+
   (across, up) = (Whole(to.x).minus(Whole(from.x)), Whole(to.y).minus(Whole(from.y)))
   @run().times(across).plus(@rise().times(up))
 }
 
 fn squared_distance(from: GridPoint, to: GridPoint) -> Whole {
+  claim result.value() == square_between(from, to)
+
   (across, up) = (Whole(to.x).minus(Whole(from.x)), Whole(to.y).minus(Whole(from.y)))
   across.times(across).plus(up.times(up))
 }
