@@ -57,15 +57,23 @@ pub fn Segment.distance_to(self, corner: GridPoint) -> Distance {
 // The segment's nearest point to the corner. Each coordinate that isn't whole is rounded away from
 // the corner's, so a straight line from there reaches the segment, and may poke through it.
 pub fn Segment.landing_from(self, corner: GridPoint) -> GridPoint {
-  if @end_nearest_to(corner) is some(end) { return end }
+  claim result == corner or share_a_point(Segment { start: corner, end: result }, self)
+
+  if @end_nearest_to(corner) is some(end) {
+    proof end_is_reached(self, corner, end)
+    return end
+  }
 
   (offset, scale) = (@offset(corner.point()), squared_distance(@start, @end))
   x = Whole(corner.x).plus(@rise().times(offset).divided_outward(scale))
   y = Whole(corner.y).minus(@run().times(offset).divided_outward(scale))
-  GridPoint {
+  landing = GridPoint {
     x: x.to_int() else panic("it's between the two ends' coordinates"),
     y: y.to_int() else panic("it's between the two ends' coordinates"),
   }
+
+  proof side_is_reached(self, corner, landing)
+  landing
 }
 
 // Returns none if the segment's nearest point is between its ends.

@@ -1,7 +1,13 @@
 // Exact points and segments. Nothing here is rounded, so a near miss is never taken for a meeting.
 import ./whole { Sign, Whole, sign_of }
 
-part distance, proofs/geometry, proofs/order, proofs/stacking, proofs/touching, proofs/distance
+part distance
+part proofs/geometry
+part proofs/order
+part proofs/stacking
+part proofs/touching
+part proofs/distance
+part proofs/landing
 
 // A point with whole coordinates, such as a segment's end.
 pub data GridPoint { x: Int, y: Int }

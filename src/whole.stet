@@ -87,9 +87,19 @@ pub fn Whole.abs(self) -> Whole {
   if @sign() < 0 { Whole(0).minus(self) } else { self }
 }
 
+// `rounded` is the first whole number from `top / bottom` on, going away from zero.
+pub spec fn is_rounded_outward(rounded: Int, top: Int, bottom: Int) -> Bool {
+  if top >= 0 {
+    top <= rounded * bottom < top + bottom
+  } else {
+    top - bottom < rounded * bottom <= top
+  }
+}
+
 // Divides, and rounds away from zero.
 pub fn Whole.divided_outward(self, divisor: Whole) -> Whole {
   require divisor.sign() > 0
+  claim is_rounded_outward(result.value(), @value(), divisor.value())
 
   // Rounding down takes a negative number away from zero.
   negative = Whole(0).minus(@abs())

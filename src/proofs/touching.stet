@@ -138,6 +138,34 @@ pub proof fn sharing_is_mutual(a: Segment, b: Segment) {
   claim share_a_point(a, b) == share_a_point(b, a)
 }
 
+// The ends of `a` aren't both strictly on one side of b's line.
+spec fn reaches_line(a: Segment, b: Segment) -> Bool {
+  straddles(a, b) or b.turn(a.start.x, a.start.y, 1) == 0 or b.turn(a.end.x, a.end.y, 1) == 0
+}
+
+proof fn reaching_lines_meet(a: Segment, b: Segment) {
+  require reaches_line(a, b), reaches_line(b, a), angle_between(a, b) != 0
+  claim share_a_point(a, b)
+
+  ways_to_meet(a, b)
+  end_in_line_is_held(a, b, a.start)
+  end_in_line_is_held(a, b, a.end)
+  end_in_line_is_held(b, a, b.start)
+  end_in_line_is_held(b, a, b.end)
+}
+
+proof fn end_in_line_is_held(a: Segment, b: Segment, corner: GridPoint) {
+  require reaches_line(b, a), angle_between(a, b) != 0, corner == a.start or corner == a.end
+  claim if b.turn(corner.x, corner.y, 1) == 0 { b.holds_corner(corner) }
+
+  if b.turn(corner.x, corner.y, 1) == 0 {
+    ends_are_in_line(a, corner.point())
+    inside_when_straddling(b, a, corner.point())
+    order_follows_side(b, a, corner.point(), b.start)
+    order_follows_side(b, a, corner.point(), b.end)
+  }
+}
+
 // From side to side and from top to bottom, the two have something in common.
 pub proof fn meeting_is_in_both_boxes(a: Segment, b: Segment) {
   require share_a_point(a, b)
