@@ -26,6 +26,26 @@ pub spec fn Segment.is_within(self, corner: GridPoint, limit: Int) -> Bool {
   any at: Fraction { @is_within_at(at, corner, limit) }
 }
 
+// The fractions `first / total` and `second / total` of the way along two segments.
+pub spec data Fractions { first: Int, second: Int, total: Int }
+
+pub spec fn are_within_at(a: Segment, b: Segment, at: Fractions, limit: Int) -> Bool {
+  0 <= at.first <= at.total
+    and 0 <= at.second <= at.total
+    and is_short(
+      (a.start.x - b.start.x) * at.total + a.across() * at.first - b.across() * at.second,
+      (a.start.y - b.start.y) * at.total + a.up() * at.first - b.up() * at.second,
+      at.total,
+      limit,
+    )
+}
+
+// Some point of one is `limit` or less from some point of the other.
+pub spec fn are_within(a: Segment, b: Segment, limit: Int) -> Bool {
+  opaque
+  any at: Fractions { are_within_at(a, b, at, limit) }
+}
+
 // An exact straight-line distance, whose square is `square / scale`.
 pub type Distance { square: Whole, scale: Whole }
 

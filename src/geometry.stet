@@ -7,7 +7,7 @@ part proofs/order
 part proofs/stacking
 part proofs/touching
 part proofs/distance
-part proofs/landing
+part proofs/landing, proofs/gaps
 
 // A point with whole coordinates, such as a segment's end.
 pub data GridPoint { x: Int, y: Int }
