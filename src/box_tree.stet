@@ -131,6 +131,12 @@ fn spread(entries: [Entry], edge: Edge) -> i128 {
 
 // Leaves aren't divided again, so this suits entries that are spread much as the first ones were.
 pub fn BoxTree.add(edit self, id: Size, added: Bounds) {
+  claim every segments: List<Segment>, segment: Segment {
+    if (old self).is_of(segments) and id == segments.size and added == Bounds.of(segment) {
+      @is_of(segments + [segment])
+    }
+  }
+
   claim if (old self).is_valid() { @is_valid() }
   claim every entry: Entry {
     @has(entry) == ((old self).has(entry) or entry == Entry { id, bounds: added })

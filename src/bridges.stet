@@ -1,10 +1,12 @@
 // Closes the small gaps in a drawing with new segments, called bridges. NOTES.md has the rules.
 import ./box_tree { Bounds, BoxTree }
-import ./geometry { Distance, GridPoint, Segment }
+import ./geometry { Distance, GridPoint, Segment, share_a_point }
 import ./joins { JoinTable }
 import ./nearby { Search }
-import ./network { Network, Stroke }
+import ./network { Network, Stroke, segments_in }
 import ./parts
+
+part bridge_terms, proofs/bridges
 
 // How far from an end its targets may be.
 pub type Reach = Int where it >= 0
@@ -24,11 +26,28 @@ pub data Bridged {
 }
 
 pub fn build(drawing: [Stroke], rules: JoinTable, reach: Reach) -> Bridged {
+  // The drawing's segments never move. With the bridges added, they give the very same network.
+  claim result.strokes == drawing + result.made.map(bridge => bridge.stroke)
+  claim identical(result.network, network.build(result.strokes, rules))
+
+  // No bridge meets a segment or a bridge whose layer it may not join.
+  claim are_clear_from(drawing.size, result.strokes, rules)
+
+  // Each bridge is across a gap that may be closed, and none is blocked without a cause.
+  claim every bridge in result.made { bridge.spans_a_gap(drawing, rules, reach) }
+  claim every each in result.blocked {
+    each.bridge.spans_a_gap(drawing, rules, reach) and each.is_true_of(result.strokes, rules)
+  }
+
+  claim parts.are_parts(result.parts, result.strokes.size, result.network.junctions)
+
   var builder = Builder(drawing, reach)
 
   // A target that's no distance away already meets the end's segment.
   if reach > 0 {
     for source, stroke in drawing {
+      invariant builder.is_sound(rules), builder.reach == reach, builder.drawing == drawing
+
       builder.take_turn(source, stroke.segment.start, rules)
       builder.take_turn(source, stroke.segment.end, rules)
     }
@@ -47,7 +66,7 @@ pub fn build(drawing: [Stroke], rules: JoinTable, reach: Reach) -> Bridged {
 
 type Builder {
   reach: Reach,
-  drawn_count: Size,
+  drawing: [Stroke],
   strokes: List<Stroke>,
   tree: BoxTree,  // This has the bounds of every stroke.
   made: List<Bridge> = [],
@@ -56,18 +75,25 @@ type Builder {
 
 fn Builder.new(drawing: [Stroke], reach: Reach) -> Builder {
   tree = BoxTree.of(drawing.map(stroke => stroke.segment))
-  Builder { reach, drawn_count: drawing.size, strokes: drawing, tree }
+  Builder { reach, drawing, strokes: drawing, tree }
 }
 
 fn Builder.take_turn(edit self, source: Size, end: GridPoint, rules: JoinTable) {
+  proved require @is_sound(rules), source < @drawing.size
+  proved require end == @drawing[source].segment.start or end == @drawing[source].segment.end
+  claim @is_sound(rules)
+
   others = @others_near(source, end)
   targets = @targets_among(others, source, end, rules)
   var search = Search(source, others)
   for target in targets {
+    invariant @is_sound(rules)
+
     if search.reaches(target, @strokes, @tree, rules) { continue }
 
     stroke = stroke_between(@strokes[source], end, @strokes[target], rules)
     bridge = Bridge { stroke, source, target }
+    prove bridge.spans_a_gap(@drawing, rules, @reach)
     by = @obstacles_to(stroke, rules)
     if by.is_empty() { search.add(@make(bridge)) } else { @blocked.push(Blocked { bridge, by }) }
   }
@@ -75,6 +101,20 @@ fn Builder.take_turn(edit self, source: Size, end: GridPoint, rules: JoinTable) 
 
 // The other strokes, including bridges, that are within reach of an end of `source`.
 fn Builder.others_near(self, source: Size, end: GridPoint) -> List<Size> {
+  proved require @tree.is_of(segments_in(@strokes))
+  claim every id in result { id < @strokes.size }
+  claim every id, other in @strokes {
+    result.has(id) == (id != source and other.segment.is_within(end, @reach))
+  }
+
+  prove every other in @strokes {
+    if other.segment.is_within(end, @reach) {
+      Bounds.of(other.segment).touches(Bounds.around(end, @reach))
+    }
+  } by {
+    near_boxes_touch(other.segment, end, @reach)
+  }
+
   @tree.touching(Bounds.around(end, @reach)).filter(id => {
     id != source and @strokes[id].segment.comes_within(end, @reach)
   })
@@ -90,16 +130,20 @@ fn Builder.targets_among(
   end: GridPoint,
   rules: JoinTable,
 ) -> List<Size> {
-  var targets = List<Target>()
-  for id in others {
-    other = @strokes[id]
-    if id < @drawn_count and rules.may_join(@strokes[source].layer, other.layer) {
-      targets.push(Target { id, distance: other.segment.distance_to(end) })
-    }
+  proved require source < @strokes.size, every id in others { id < @strokes.size }
+  claim every id in result { others.has(id) and @is_target(id, source, rules) }
+  claim every id in others {
+    if @is_target(id, source, rules) { result.has(id) }
   }
 
+  ids = others.filter(id => @is_target(id, source, rules))
+  var targets = ids.map(id => Target { id, distance: @strokes[id].segment.distance_to(end) })
   targets.sort_with((a, b) => (a.distance.compare(b.distance), a.id) < (0, b.id))
   targets.map(target => target.id)
+}
+
+fn Builder.is_target(self, id: Size, source: Size, rules: JoinTable) -> Bool {
+  id < @drawing.size and rules.may_join(@strokes[source].layer, @strokes[id].layer)
 }
 
 // The end isn't on the target, or the two would have been connected already.
@@ -112,6 +156,16 @@ fn stroke_between(source: Stroke, end: GridPoint, target: Stroke, rules: JoinTab
 
 // A bridge may poke through its target, so what's in its way needn't be within reach of its end.
 fn Builder.obstacles_to(self, bridge: Stroke, rules: JoinTable) -> List<Size> {
+  proved require @tree.is_of(segments_in(@strokes))
+  claim every id in result { id < @strokes.size }
+  claim every id, other in @strokes { result.has(id) == clash(bridge, other, rules) }
+
+  prove every other in @strokes {
+    if clash(bridge, other, rules) { Bounds.of(other.segment).touches(Bounds.of(bridge.segment)) }
+  } by {
+    meeting_boxes_touch(other.segment, bridge.segment)
+  }
+
   @tree.touching(Bounds.of(bridge.segment))
     .filter(id => is_in_the_way(@strokes[id], bridge, rules))
     .sorted()
@@ -123,9 +177,13 @@ fn is_in_the_way(other: Stroke, bridge: Stroke, rules: JoinTable) -> Bool {
 
 // Returns the bridge's position among the strokes.
 fn Builder.make(edit self, take bridge: Bridge) -> Size {
+  proved require @tree.is_of(segments_in(@strokes))
+  claim @tree.is_of(segments_in(@strokes))
+
   id = @strokes.size
   @tree.add(id, Bounds.of(bridge.stroke.segment))
   @strokes.push(bridge.stroke)
+  prove segments_in(@strokes) == segments_in(old @strokes) + [bridge.stroke.segment]
   @made.push(bridge)
   id
 }
