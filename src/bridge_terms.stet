@@ -31,3 +31,24 @@ pub spec fn Blocked.is_true_of(self, strokes: [Stroke], rules: JoinTable) -> Boo
     id < strokes.size and clash(@bridge.stroke, strokes[id], rules)
   }
 }
+
+// Two different segments of the drawing may join, and are within reach of each other.
+pub spec fn should_connect(
+  i: Size,
+  j: Size,
+  drawing: [Stroke],
+  rules: JoinTable,
+  reach: Int,
+) -> Bool {
+  i < drawing.size
+    and j < drawing.size
+    and i != j
+    and rules.may_join(drawing[i].layer, drawing[j].layer)
+    and geometry.are_within(drawing[i].segment, drawing[j].segment, reach)
+}
+
+pub spec fn has_links(blocked: [Blocked], source: Int, target: Int) -> Bool {
+  any each in blocked {
+    each.bridge.source == source and each.bridge.target == target
+  }
+}

@@ -1,12 +1,12 @@
 // Closes the small gaps in a drawing with new segments, called bridges. NOTES.md has the rules.
 import ./box_tree { Bounds, BoxTree }
-import ./geometry { Distance, GridPoint, Segment, share_a_point }
-import ./joins { JoinTable }
-import ./nearby { Search }
+import ./geometry { Distance, GridPoint, Point, Segment, share_a_point }
+import ./joins { JoinTable, together }
+import ./nearby { Search, are_connected }
 import ./network { Network, Stroke, segments_in }
 import ./parts
 
-part bridge_terms, proofs/bridges
+part bridge_terms, proofs/bridges, proofs/turns
 
 // How far from an end its targets may be.
 pub type Reach = Int where it >= 0
@@ -30,6 +30,15 @@ pub fn build(drawing: [Stroke], rules: JoinTable, reach: Reach) -> Bridged {
   claim result.strokes == drawing + result.made.map(bridge => bridge.stroke)
   claim identical(result.network, network.build(result.strokes, rules))
 
+  // Two segments that may join and are within reach end up in one part, or their bridge is blocked.
+  claim every i in 0..drawing.size, j in 0..drawing.size {
+    if should_connect(i, j, drawing, rules, reach) {
+      together(result.parts, i, j)
+        or has_links(result.blocked, i, j)
+        or has_links(result.blocked, j, i)
+    }
+  }
+
   // No bridge meets a segment or a bridge whose layer it may not join.
   claim are_clear_from(drawing.size, result.strokes, rules)
 
@@ -47,21 +56,30 @@ pub fn build(drawing: [Stroke], rules: JoinTable, reach: Reach) -> Bridged {
   if reach > 0 {
     for source, stroke in drawing {
       invariant builder.is_sound(rules), builder.reach == reach, builder.drawing == drawing
+      invariant builder.has_had_turns(source, rules)
 
       builder.take_turn(source, stroke.segment.start, rules)
       builder.take_turn(source, stroke.segment.end, rules)
     }
   }
 
+  prove every i in 0..drawing.size, j in 0..drawing.size {
+    if should_connect(i, j, drawing, rules, reach) {
+      builder.has_settled(i, j, rules) or builder.has_settled(j, i, rules)
+    }
+  } by {
+    gap_is_settled(builder, i, j, rules)
+  }
+
   Builder { strokes, made, blocked, .. } = take builder
   built = network.build(strokes, rules)
-  Bridged {
-    parts: parts.parts_of(strokes.size, built.junctions),
-    strokes,
-    network: built,
-    made,
-    blocked,
+  found = parts.parts_of(strokes.size, built.junctions)
+  proof parts_split_no_join(found, built, strokes, rules)
+  prove every i in 0..drawing.size, j in 0..drawing.size {
+    if are_connected(i, j, strokes, rules) { together(found, i, j) }
   }
+
+  Bridged { strokes, network: built, made, blocked, parts: found }
 }
 
 type Builder {
@@ -81,13 +99,15 @@ fn Builder.new(drawing: [Stroke], reach: Reach) -> Builder {
 fn Builder.take_turn(edit self, source: Size, end: GridPoint, rules: JoinTable) {
   proved require @is_sound(rules), source < @drawing.size
   proved require end == @drawing[source].segment.start or end == @drawing[source].segment.end
-  claim @is_sound(rules)
+  claim @is_sound(rules), @follows(old self, rules), @has_had_turn(source, end, rules)
 
   others = @others_near(source, end)
   targets = @targets_among(others, source, end, rules)
   var search = Search(source, others)
-  for target in targets {
-    invariant @is_sound(rules)
+  for done, target in targets {
+    invariant @is_sound(rules), @follows(old self, rules)
+    invariant search.is_sound(source, others, @strokes, rules)
+    invariant every id in targets[..done] { @has_settled(source, id, rules) }
 
     if search.reaches(target, @strokes, @tree, rules) { continue }
 
@@ -95,7 +115,12 @@ fn Builder.take_turn(edit self, source: Size, end: GridPoint, rules: JoinTable) 
     bridge = Bridge { stroke, source, target }
     prove bridge.spans_a_gap(@drawing, rules, @reach)
     by = @obstacles_to(stroke, rules)
-    if by.is_empty() { search.add(@make(bridge)) } else { @blocked.push(Blocked { bridge, by }) }
+    if by.is_empty() {
+      proof bridge_connects(bridge, self, rules)
+      search.add(@make(bridge))
+    } else {
+      @blocked.push(Blocked { bridge, by })
+    }
   }
 }
 

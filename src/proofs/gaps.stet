@@ -21,6 +21,21 @@ pub proof fn gap_is_at_an_end(a: Segment, b: Segment, limit: Int) {
   }
 }
 
+// The converse, so a slip that made `are_within` cover too few pairs wouldn't go unnoticed.
+pub proof fn near_end_is_a_gap(a: Segment, b: Segment, limit: Int) {
+  require a.has_end_within(b, limit)
+  claim are_within(a, b, limit)
+
+  prove every at: Fraction {
+    if b.is_within_at(at, a.start, limit) or b.is_within_at(at, a.end, limit) {
+      are_within(a, b, limit)
+    }
+  } by {
+    first = if b.is_within_at(at, a.start, limit) { 0 } else { at.total }
+    prove are_within_at(a, b, Fractions { first, second: at.share, total: at.total }, limit)
+  }
+}
+
 proof fn slide_to_an_end(a: Segment, b: Segment, at: Fractions, limit: Int) {
   require are_within_at(a, b, at, limit)
   claim share_a_point(a, b) or a.has_end_within(b, limit) or b.has_end_within(a, limit)

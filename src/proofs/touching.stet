@@ -133,6 +133,13 @@ pub proof fn meet_at_end_or_angle(a: Segment, b: Segment) {
   if straddles(a, b) and straddles(b, a) { straddlers_cross(a, b) }
 }
 
+pub proof fn start_is_shared(a: Segment, b: Segment) {
+  require a.start == b.start or a.start == b.end
+  claim share_a_point(a, b)
+
+  ways_to_meet(a, b)
+}
+
 pub proof fn sharing_is_mutual(a: Segment, b: Segment) {
   about share_a_point(a, b)
   claim share_a_point(a, b) == share_a_point(b, a)
