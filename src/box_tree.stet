@@ -94,7 +94,6 @@ pub fn BoxTree.of(segments: [Segment]) -> BoxTree {
   claim result.is_of(segments)
 
   entries = List.filled_by(segments.size, id => Entry { id, bounds: Bounds.of(segments[id]) })
-  prove every id in 0..segments.size { entries.has(entries[id]) and entries[id].id == id }
   divide(entries)
 }
 

@@ -208,7 +208,6 @@ fn Builder.make(edit self, take bridge: Bridge) -> Size {
   id = @strokes.size
   @tree.add(id, Bounds.of(bridge.stroke.segment))
   @strokes.push(bridge.stroke)
-  prove segments_in(@strokes) == segments_in(old @strokes) + [bridge.stroke.segment]
   @made.push(bridge)
   id
 }

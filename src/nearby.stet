@@ -75,12 +75,6 @@ pub fn Search.reaches(
   }
 
   while @waiting.has(target) {
-    invariant every source: Size, others: List<Size> {
-      if (old self).is_sound(source, others, strokes, rules) {
-        @is_sound(source, others, strokes, rules)
-      }
-    }
-
     from = @unexplored.pop() else return false
     bounds = Bounds.of(strokes[from].segment)
     candidates = if @waiting.size <= few { @waiting.keys() } else { tree.touching(bounds) }

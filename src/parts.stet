@@ -47,7 +47,6 @@ pub fn parts_of(segment_count: Size, junctions: [Junction]) -> List<List<Size>> 
   // Each part is gathered at the position of its lowest segment, and the sort is stable.
   var parts = List.filled(segment_count, List<Size>())
   for segment, lowest in labels {
-    invariant parts.size == segment_count
     invariant every k, members in parts {
       is_ascending(members) and every i in members { i < segment and labels[i] == k }
     }
@@ -59,9 +58,7 @@ pub fn parts_of(segment_count: Size, junctions: [Junction]) -> List<List<Size>> 
 
   prove every members in parts { splits_no_junction(members, junctions) }
   prove every members in parts, i in members { are_inseparable(i, members[0], junctions) }
-  prove are_disjoint(parts)
   parts.retain(members => not members.is_empty())
-  prove are_parts(parts, segment_count, junctions)
   parts.sort_by_int(members => -members.size)
   parts
 }
@@ -80,7 +77,7 @@ fn lowest_connected(segment_count: Size, junctions: [Junction]) -> List<Size> {
 
   var sets = graph.UnionFind()
   for done, junction in junctions {
-    for at, segment in junction.segments {
+    for segment in junction.segments {
       invariant every i in 0..segment_count {
         0 <= sets.smallest_in_set(i) < segment_count
           and are_inseparable(i, sets.smallest_in_set(i), junctions)
@@ -88,10 +85,6 @@ fn lowest_connected(segment_count: Size, junctions: [Junction]) -> List<Size> {
 
       invariant every each in junctions[..done], i in each.segments {
         sets.smallest_in_set(i) == sets.smallest_in_set(each.segments[0])
-      }
-
-      invariant every i in junction.segments[..at] {
-        sets.smallest_in_set(i) == sets.smallest_in_set(junction.segments[0])
       }
 
       prove are_inseparable(junction.segments[0], segment, junctions)

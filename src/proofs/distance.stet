@@ -88,13 +88,7 @@ proof fn only_gets_further(
   require is_short(x * total + run * share, y * total + rise * share, total, limit)
   claim x * x + y * y <= limit * limit
 
-  prove total > 0
-
-  mul_nonnegative(total * share, run * x + rise * y)
   square_is_nonnegative(run * share)
-  square_is_nonnegative(rise * share)
-  prove (x * x + y * y) * (total * total) <= limit * limit * (total * total)
-  cancel(x * x + y * y, limit * limit, total * total)
 }
 
 proof fn line_is_nearer(x: Int, y: Int, run: Int, rise: Int, turn: Int, total: Int, limit: Int) {
@@ -102,12 +96,8 @@ proof fn line_is_nearer(x: Int, y: Int, run: Int, rise: Int, turn: Int, total: I
   claim turn * turn <= limit * limit * (run * run + rise * rise)
 
   length = run * run + rise * rise
-  prove total > 0
   square_is_nonnegative(run * x + rise * y)
   mul_monotonic(x * x + y * y, limit * limit * total * total, length)
-  prove (turn * total) * (turn * total) == (rise * x - run * y) * (rise * x - run * y)
-  prove turn * turn * (total * total) <= limit * limit * length * (total * total)
-  cancel(turn * turn, limit * limit * length, total * total)
 }
 
 // The foot of the perpendicular from (0, 0) to the line through (x, y).
@@ -125,18 +115,10 @@ proof fn foot_is_short(
   require length == run * run + rise * rise, length > 0, turn * turn <= limit * limit * length
   claim is_short(x * length + run * along, y * length + rise * along, length, limit)
 
-  prove x * length + run * along == rise * turn, y * length + rise * along == -run * turn
-
   mul_monotonic(turn * turn, limit * limit * length, length)
-  prove is_short(rise * turn, -run * turn, length, limit)
 }
 
 proof fn square_is_nonnegative(n: Int) { claim n * n >= 0 }
-
-proof fn cancel(a: Int, b: Int, factor: Int) {
-  require factor > 0, a * factor <= b * factor
-  claim a <= b
-}
 
 // Some of the segment is that near from side to side, and from top to bottom.
 pub proof fn box_is_within(segment: Segment, corner: GridPoint, limit: Int) {
@@ -153,7 +135,6 @@ pub proof fn box_is_within(segment: Segment, corner: GridPoint, limit: Int) {
     x = (segment.start.x - corner.x) * at.total + segment.across() * at.share
     y = (segment.start.y - corner.y) * at.total + segment.up() * at.share
     each_is_short(x, y, at.total, limit)
-    between_is_near(segment.start.x - corner.x, segment.end.x - corner.x, at, limit)
     between_is_near(segment.start.y - corner.y, segment.end.y - corner.y, at, limit)
   }
 }

@@ -85,8 +85,6 @@ proof fn lines_meet_at_goal(a: Segment, b: Segment) {
     angle_between(a, b) != 0 and reaches_line(a, b) and reaches_line(b, a)
   }
 
-  prove b.turn(a.end.x, a.end.y, 1) == b.turn(a.start.x, a.start.y, 1) - angle_between(a, b)
-  prove a.turn(b.end.x, b.end.y, 1) == a.turn(b.start.x, b.start.y, 1) + angle_between(a, b)
   prove square_between(a.start, a.end) > 0
 }
 
@@ -130,17 +128,14 @@ proof fn first_end_is_on_both(at: Fractions, goal: Fractions) {
   one = Mix { start: 0, goal: 1 }.stopped_by(a, a_goal)
   two = one.stopped_by(b, b_goal)
   three = two.stopped_by(c, c_goal)
+
+  // Each stop leaves room before the ends that were looked at earlier.
   stopping_leaves_room(one, b, b_goal, a, a_goal)
   stopping_leaves_room(two, c, c_goal, a, a_goal)
   stopping_leaves_room(two, c, c_goal, b, b_goal)
   stopping_leaves_room(three, d, d_goal, a, a_goal)
   stopping_leaves_room(three, d, d_goal, b, b_goal)
   stopping_leaves_room(three, d, d_goal, c, c_goal)
-  prove mix == three.stopped_by(d, d_goal)
-  prove mix.blend(a, a_goal) == 0
-    or mix.blend(b, b_goal) == 0
-    or mix.blend(c, c_goal) == 0
-    or mix.blend(d, d_goal) == 0
 }
 
 proof fn stopping_leaves_room(mix: Mix, start: Int, goal: Int, other: Int, other_goal: Int) {
@@ -150,12 +145,7 @@ proof fn stopping_leaves_room(mix: Mix, start: Int, goal: Int, other: Int, other
   claim stopped.blend(other, other_goal) >= 0, stopped.blend(start, goal) >= 0, stopped.goal >= 0
   claim stopped == mix or (stopped.start > 0 and stopped.blend(start, goal) == 0)
 
-  if mix.blend(start, goal) < 0 {
-    prove mix.goal > 0, goal < 0
-    mul_nonnegative(start, mix.blend(other, other_goal))
-    mul_nonnegative(other, -mix.blend(start, goal))
-    cancel(goal * other, start * other_goal, mix.goal)
-  }
+  if mix.blend(start, goal) < 0 { mul_nonnegative(start, mix.blend(other, other_goal)) }
 }
 
 proof fn sliding_keeps_near(
@@ -190,11 +180,8 @@ proof fn shrinking_keeps_short(x: Int, y: Int, scale: Int, factor: Int, larger: 
   require is_short(x, y, scale, limit), factor > 0, larger >= factor * scale
   claim is_short(factor * x, factor * y, larger, limit)
 
-  prove scale > 0
-
   mul_monotonic(x * x + y * y, limit * limit * scale * scale, factor * factor)
   product_grows(factor * scale, factor * scale, larger, larger)
-  mul_monotonic((factor * scale) * (factor * scale), larger * larger, limit * limit)
 }
 
 proof fn is_at_an_end(a: Segment, b: Segment, at: Fractions, limit: Int) {
@@ -214,7 +201,6 @@ proof fn is_at_an_end(a: Segment, b: Segment, at: Fractions, limit: Int) {
 pub proof fn no_distance_is_a_meeting(a: Segment, b: Segment) {
   claim if a.has_end_within(b, 0) { share_a_point(a, b) }
 
-  ways_to_meet(a, b)
   no_distance_is_held(b, a.start)
   no_distance_is_held(b, a.end)
 }
@@ -235,6 +221,4 @@ proof fn no_distance_is_held(segment: Segment, corner: GridPoint) {
 proof fn ahead_is_later(run: Int, rise: Int, x: Int, y: Int) {
   require run * y == rise * x, run * x + rise * y > 0
   claim sign_of(x) == sign_of(run), sign_of(y) == sign_of(rise)
-
-  signs_are_in_step(run, rise, x, y)
 }

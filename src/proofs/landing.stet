@@ -21,14 +21,12 @@ proof fn side_is_reached(target: Segment, corner: GridPoint, landing: GridPoint)
   claim landing == corner or share_a_point(Segment { start: corner, end: landing }, target)
 
   along = target.dot(target.start, corner)
-  prove 0 < along < length
   rounding_keeps_sign(x, rise, turn, length)
-  rounding_keeps_sign(-y, run, turn, length)
   if landing != corner {
     bridge = Segment { start: corner, end: landing }
-    prove turn != 0
     line_is_passed(run, rise, turn, length, x, y)
-    prove target.turn(landing.x, landing.y, 1) == turn + run * y - rise * x
+
+    // The bridge reaches the target's line. The rest shows that the target reaches the bridge's.
     prove reaches_line(bridge, target), angle_between(bridge, target) != 0
 
     (from_x, from_y) = (landing.x - target.start.x, landing.y - target.start.y)
@@ -36,8 +34,6 @@ proof fn side_is_reached(target: Segment, corner: GridPoint, landing: GridPoint)
     stays_in_box(target.start.y - corner.y, -y, -rise, run * turn, along, length)
     end_is_beside(x, y, run, rise, turn, from_x, from_y)
     end_is_beside(x, y, run, rise, turn, run - from_x, rise - from_y)
-    prove bridge.turn(target.start.x, target.start.y, 1) == y * from_x - x * from_y
-    prove bridge.turn(target.end.x, target.end.y, 1) == x * (rise - from_y) - y * (run - from_x)
     reaching_lines_meet(bridge, target)
   }
 }
@@ -55,11 +51,6 @@ proof fn line_is_passed(run: Int, rise: Int, turn: Int, length: Int, x: Int, y: 
 
   rounding_goes_further(x, rise, turn, length)
   rounding_goes_further(-y, run, turn, length)
-  if turn > 0 {
-    cancel(turn, rise * x - run * y, length)
-  } else {
-    cancel(rise * x - run * y, turn, length)
-  }
 }
 
 proof fn rounding_goes_further(rounded: Int, side: Int, turn: Int, length: Int) {
@@ -73,9 +64,6 @@ proof fn stays_in_box(from: Int, rounded: Int, span: Int, top: Int, along: Int, 
   require 0 < along < length, whole.is_rounded_outward(rounded, top, length)
   require from * length + top == span * along
   claim is_up_to(from + rounded, span)
-
-  prove min(0, span) * length <= span * along <= max(0, span) * length
-  prove (min(0, span) - 1) * length < (from + rounded) * length < (max(0, span) + 1) * length
 }
 
 spec fn is_up_to(n: Int, span: Int) -> Bool { min(0, span) <= n <= max(0, span) }

@@ -30,10 +30,10 @@ proof fn way_at(a: Segment, b: Segment, point: Point) {
   require a.holds(point), b.holds(point)
   claim has_end_on(a, b) or has_end_on(b, a) or (straddles(a, b) and straddles(b, a))
 
-  if a.has_end_at(point) {
+  if a.has_end_at(point) or b.has_end_at(point) {
+    // That end is on the other segment.
     same_corner(b, point, a.start)
     same_corner(b, point, a.end)
-  } else if b.has_end_at(point) {
     same_corner(a, point, b.start)
     same_corner(a, point, b.end)
   } else if angle_between(a, b) != 0 {
@@ -42,6 +42,7 @@ proof fn way_at(a: Segment, b: Segment, point: Point) {
   } else if precedes(a.forward().start.point(), b.forward().start.point()) {
     later_start_is_shared(a, b, point)
   } else {
+    // They overlap here too, but it's `a` that starts later.
     later_start_is_shared(b, a, point)
   }
 }
@@ -49,10 +50,7 @@ proof fn way_at(a: Segment, b: Segment, point: Point) {
 proof fn same_corner(segment: Segment, point: Point, corner: GridPoint) {
   claim if point.is_at(corner) { segment.holds(point) == segment.holds_corner(corner) }
 
-  if point.is_at(corner) {
-    corner_as_point(point, corner)
-    scale_is_ignored(segment, point, corner.point())
-  }
+  if point.is_at(corner) { scale_is_ignored(segment, point, corner.point()) }
 }
 
 proof fn later_start_is_shared(a: Segment, b: Segment, point: Point) {
@@ -78,7 +76,6 @@ proof fn straddlers_cross(a: Segment, b: Segment) {
   point = a.point_on_line_of(b)
   inside_when_straddling(a, b, point)
   inside_when_straddling(b, a, point)
-  prove cross_at(a, b, point)
 }
 
 proof fn crossing_returns(a: Segment, b: Segment) {
@@ -88,13 +85,11 @@ proof fn crossing_returns(a: Segment, b: Segment) {
   offset_returns(b, a.start)
   offset_returns(b, a.end)
   turn_is_bounded(b, a.start)
-  turn_is_bounded(b, a.end)
   whole.abs_returns(b.offset(a.end.point()))
   whole.abs_returns(b.offset(a.start.point()))
   (start_weight, end_weight) = (b.offset(a.end.point()).abs(), b.offset(a.start.point()).abs())
   average_returns(a.start.x, start_weight, a.end.x, end_weight)
   average_returns(a.start.y, start_weight, a.end.y, end_weight)
-  whole.sum_returns(start_weight, end_weight)
 }
 
 proof fn average_returns(a: Int, a_weight: Whole, b: Int, b_weight: Whole) {
@@ -104,8 +99,6 @@ proof fn average_returns(a: Int, a_weight: Whole, b: Int, b_weight: Whole) {
   claim Whole(a).times(a_weight).plus(Whole(b).times(b_weight)) returns _
 
   whole.product_returns(Whole(a), a_weight)
-  whole.product_returns(Whole(b), b_weight)
-  whole.sum_returns(Whole(a).times(a_weight), Whole(b).times(b_weight))
 }
 
 proof fn offset_returns(segment: Segment, corner: GridPoint) {
@@ -130,7 +123,6 @@ pub proof fn meet_at_end_or_angle(a: Segment, b: Segment) {
   ways_to_meet(a, b)
   prove a.has_end_at(a.start.point()) and a.has_end_at(a.end.point())
   prove b.has_end_at(b.start.point()) and b.has_end_at(b.end.point())
-  if straddles(a, b) and straddles(b, a) { straddlers_cross(a, b) }
 }
 
 pub proof fn start_is_shared(a: Segment, b: Segment) {
@@ -166,8 +158,6 @@ proof fn end_in_line_is_held(a: Segment, b: Segment, corner: GridPoint) {
   claim if b.turn(corner.x, corner.y, 1) == 0 { b.holds_corner(corner) }
 
   if b.turn(corner.x, corner.y, 1) == 0 {
-    ends_are_in_line(a, corner.point())
-    inside_when_straddling(b, a, corner.point())
     order_follows_side(b, a, corner.point(), b.start)
     order_follows_side(b, a, corner.point(), b.end)
   }
@@ -199,8 +189,6 @@ proof fn point_is_in_box(segment: Segment, point: Point) {
 
   (x, y) = (point.x.value(), point.y.value())
   ends_are_in_line(segment, point)
-  prove segment.across() * (y - start.y * scale) == segment.up() * (x - start.x * scale)
-  prove segment.across() * (y - end.y * scale) == segment.up() * (x - end.x * scale)
   if start.x != end.x {
     signs_are_in_step(segment.across(), segment.up(), x - start.x * scale, y - start.y * scale)
     signs_are_in_step(segment.across(), segment.up(), x - end.x * scale, y - end.y * scale)

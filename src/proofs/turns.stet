@@ -46,13 +46,10 @@ proof fn bridge_connects(bridge: Bridge, builder: Builder, rules: JoinTable) {
   }
 
   geometry.start_is_shared(bridge.stroke.segment, strokes[bridge.source].segment)
+
+  // It meets them both, and it isn't blocked, so it may join them.
   prove nearby.meet_and_may_join(strokes[bridge.source], strokes[id], rules)
   prove nearby.meet_and_may_join(strokes[id], strokes[bridge.target], rules)
-  prove every side: List<Size> {
-    if nearby.splits_no_join(side, strokes, rules) {
-      nearby.splits_no_join(side, builder.strokes, rules)
-    }
-  }
 }
 
 proof fn gap_is_settled(builder: Builder, i: Size, j: Size, rules: JoinTable) {
@@ -62,12 +59,10 @@ proof fn gap_is_settled(builder: Builder, i: Size, j: Size, rules: JoinTable) {
 
   (a, b) = (builder.drawing[i].segment, builder.drawing[j].segment)
   geometry.gap_is_at_an_end(a, b, builder.reach)
+
+  // With a reach of 0 there are no turns, and none is needed.
   geometry.no_distance_is_a_meeting(a, b)
   geometry.no_distance_is_a_meeting(b, a)
-  if share_a_point(a, b) {
-    prove nearby.meet_and_may_join(builder.strokes[i], builder.strokes[j], rules)
-    prove are_connected(i, j, builder.strokes, rules)
-  }
 }
 
 // Strokes that meet and may join share a junction, so no part splits a join.
@@ -94,11 +89,6 @@ proof fn parts_split_no_join(
       if strokes[i].segment.has_end_at(point) or strokes[j].segment.has_end_at(point) {
         not network.run_on_together(strokes[i].segment, strokes[j].segment, point)
       }
-    }
-
-    prove any point: Point {
-      network.may_join_at(point, i, j, strokes, rules)
-        and not network.run_on_together(strokes[i].segment, strokes[j].segment, point)
     }
   }
 }

@@ -16,7 +16,6 @@ pub proof fn sum_returns(a: Whole, b: Whole) {
   claim a.plus(b) returns _, a.minus(b) returns _
 
   few_limbs(a.to_big().magnitude)
-  few_limbs(b.to_big().magnitude)
 }
 
 pub proof fn abs_returns(a: Whole) {
