@@ -130,19 +130,40 @@ are on `build` in src/network.stet and `Chain.pieces` in src/chain.stet.
 They rest on a proof that the sweep stops once at every end and crossing, with all the segments that
 are there. src/proofs/active.stet gives the argument.
 
+With `--bridge D`, those hold of the drawing with its bridges added, and these are proved too, for
+any D. The claims are on `build` in src/bridges.stet.
+
+- The drawing's segments never move. The network is the one that's built without the option, from
+  the drawing with the bridges added at its end.
+- Any two of the drawing's segments that may join and come within D of each other end up in one
+  part, or are the `links` of a blocked bridge.
+- No bridge meets a segment or bridge whose layer it may not join.
+- Each bridge, made or blocked, starts at an end of one of the drawing's segments. It meets its
+  target, which is another of them that the first may join, and is within D of that end. It has the
+  end's layer if that may join itself, and otherwise the target's.
+- A blocked bridge lists at least one segment, and it would meet and may not join each that it
+  lists.
+- Each segment is in just one part, which has all that junctions connect it to and no others, in
+  ascending order.
+
 The proofs start with the segments and the table as they've been read, and stop at the network in
 memory. They assume the claims of Stet's own libraries, and only cover a run that finishes.
 
 Checked at run time, and the run stops if one fails: that an overlap which ends had begun, that a
-printed fraction's denominator is positive, and some indexes and sums.
+printed fraction's denominator is positive, that a bridge has some length and its end fits in 64
+bits, and some indexes and sums.
 
 Only tested:
 
 - That a run finishes, and passes those checks.
 - The order of overlaps that end at one point, and of junctions at one point. That a forbidden
   meeting names its pairs of layers in order, and once each.
+- The order of turns and of targets, and that a target which is connected nearby is skipped, but not
+  one that's only connected further away. That a bridge ends at the rounded nearest point.
+- That `by` has all that was in the way, in order, and the order of `blocked` and of `parts`.
 - Reading the CSV, reducing fractions, writing the JSON and the exit codes.
 
 The whole network, in its order, is compared with a model that tries every pair. test/large.py does
 the same for the built program's meetings and junctions, on thousands of segments, and on Ts,
-overlaps and near misses with 64-bit coordinates.
+overlaps and near misses with 64-bit coordinates. Both compare the bridges, the blocked ones and the
+parts too.
