@@ -102,7 +102,8 @@ The totals gain, for example, `, 1 bridge, 1 blocked, 3 parts`.
 With a small D, 100,000 short segments take 1 to 5 seconds. Each end is compared with every segment
 whose upright bounding box is within D of it, so time grows with the square of the segments when
 most are. 5,000 that share one end take about 8 seconds, and 10,000 long diagonal ones side by side
-take about 20. A D that spans a whole plan of 3,000 takes about 30.
+take about 20. 1,000 long diagonals across 100,000 short segments take about 30, and so does a D
+that spans a whole plan of 3,000.
 
 ## What's proved, and what's tested
 
