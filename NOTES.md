@@ -2,7 +2,13 @@
 
 ## Open questions
 
-None.
+- **Should a dropped speck still be named in `meetings`, `forbidden` and `blocked`?** The ticket for
+  `--drop-specks` says to leave specks out of the output. But a speck may meet a layer that it may
+  not join, or be a link of a blocked bridge, and leaving those records out would break rules 1, 6
+  and 8. So the speck is dropped, and the records stay and are counted. The owner could instead
+  relax those rules, or have such a speck kept.
+- **Should a speck block a bridge?** The ticket has the bridges worked out first, so it does, and
+  the gap stays open although the speck is dropped. `by` still names it, or nothing would say why.
 
 ## Rules that always hold
 
@@ -11,7 +17,7 @@ None.
 3. Any number of segments through one point make a single meeting.
 4. A segment is split only where it meets one whose layer it may join.
 5. The pieces of each segment add back up to exactly the original, with no gap, no doubling back
-   and no empty piece.
+   and no empty piece. A dropped segment has none, and is listed whole (rule 12).
 6. No meeting of layers that may not join goes unreported.
 
 With `--bridge D`:
@@ -22,6 +28,12 @@ With `--bridge D`:
 9. No bridge meets a segment or bridge whose layer it may not join.
 10. Adding the bridges to the end of the drawing, and running without the option, gives the same
     pieces, junctions, meetings and forbidden meetings.
+
+With `--drop-specks L`:
+
+11. Only a segment that's in no junction, and is no longer than L, is ever dropped.
+12. Each of the drawing's segments is in `pieces` or in `dropped`, and never in both.
+13. Dropping changes no junction, and no piece of a segment that stays.
 
 ## Other rules
 
@@ -69,3 +81,9 @@ With `--bridge D`:
   tried. It stays listed if a later bridge connects the two, and a gap that's blocked from both
   sides is listed twice. Between two layers that don't join themselves, the target itself blocks it.
 - Bridges take no turn, and are never targets.
+
+### Specks
+
+- A short segment that only meets layers that it may not join, or whose bridges are all blocked, is
+  in no junction, so it's a speck.
+- A bridge is never a speck, however short it is.
