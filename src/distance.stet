@@ -1,4 +1,4 @@
-// How far a grid point is from a segment, and where a bridge from it would land.
+// How long a segment is, how far a grid point is from it, and where a bridge from there would land.
 part of geometry
 
 // The fraction `share / total` of the way from a segment's start to its end.
@@ -52,6 +52,10 @@ pub type Distance { square: Whole, scale: Whole }
 // Returns -1 if this is the shorter, and 0 if the two are the same.
 pub fn Distance.compare(self, other: Distance) -> Sign {
   @square.times(other.scale).compare(other.square.times(@scale))
+}
+
+pub fn Segment.is_no_longer_than(self, limit: Int) -> Bool {
+  Distance { square: squared_distance(@start, @end), scale: Whole(1) }.is_at_most(limit)
 }
 
 pub fn Segment.comes_within(self, corner: GridPoint, limit: Int) -> Bool {

@@ -255,3 +255,15 @@ pub fn bridging_of(drawing: List<Line>, allowed: List<(Text, Text)>, reach: Int)
   parts.sort_by(each => (-each.size, each[0]))
   tried.sorted_by(label => label.contains("blocked")) + parts.map(each => "part {each}")
 }
+
+// Returns the segments that stay, and then the specks.
+pub fn sifting_of(lines: List<Line>, allowed: List<(Text, Text)>, limit: Int) -> Text {
+  model = Model { lines, allowed }
+  specks = model.numbers().filter(i => {
+    line = lines[i]
+    (line.x2 - line.x1).pow(2) + (line.y2 - line.y1).pow(2) <= limit * limit
+      and model.connected_to(i, model.numbers()) == [i]
+  })
+
+  "kept {model.numbers().filter(i => not specks.has(i))}, dropped {specks}"
+}
