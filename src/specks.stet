@@ -22,3 +22,10 @@ pub fn sift(drawing: [Stroke], built: Network, limit: Length?) -> Sifted {
 
   Sifted { kept: ids.filter(id => not is_speck[id]), dropped: ids.filter(id => is_speck[id]) }
 }
+
+// A speck is a part by itself, so that whole part goes. The others keep their order.
+pub fn Sifted.parts_left(self, take found: List<List<Size>>) -> List<List<Size>> {
+  specks = Set.of(@dropped else return found)
+  found.retain(members => not specks.has(members[0]))
+  found
+}

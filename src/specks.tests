@@ -1,3 +1,4 @@
+import ./bridges
 import ./helpers { segment, table_of }
 import ./joins { JoinTable }
 import ./model
@@ -40,6 +41,15 @@ test "lengths are exact across the 64-bit range" {
     stroke("road", 0, 2, high, 3),
     stroke("fence", low, low, high, high),
   ]) == Sifted { kept: [1, 2, 3], dropped: [0] }
+}
+
+test "a bridge and what it joins are kept, and a speck is in no part" {
+  drawing = [stroke("rail", 0, 9, 1, 9), stroke("road", 0, 0, 1, 0), stroke("road", 2, 0, 3, 0)]
+  bridged = bridges.build(drawing, town_rules(), 1)
+  sifted = sift(drawing, bridged.network, 1)
+  expect sifted == Sifted { kept: [1, 2, 3], dropped: [0] }
+  expect sifted.parts_left(bridged.parts) == [[1, 2, 3]]
+  expect sift(drawing, bridged.network, each(none, 0)).parts_left(bridged.parts) == [[1, 2, 3], [0]]
 }
 
 // A small grid makes lengths of exactly the limit, and specks that meet something, common.
