@@ -1,4 +1,4 @@
-// sweep DRAWING --joins TABLE [--bridge D]
+// sweep DRAWING --joins TABLE [--bridge D] [--drop-specks L]
 //
 // Only this module reads or writes anything. README.md describes the files.
 import cli
@@ -8,16 +8,21 @@ import ./bridges
 import ./input
 import ./network
 import ./report
+import ./specks
 
 // Finds where line segments meet, splits them into a network, and prints it as JSON.
 data Options {
   drawing: cli.FileOrDash,  // CSV with the columns x1,y1,x2,y2,layer, or - for standard input
-  joins: cli.File,          // CSV with the columns layer,joins: a row for each pair that may join
-  bridge: bridges.Reach?,   // close gaps of up to D with new segments, and list the network's parts
+  joins: cli.File,  // CSV with the columns layer,joins: a row for each pair that may join
+  bridge: bridges.Reach?,  // close gaps of up to D with new segments, and list the network's parts
+  drop_specks: specks.Length?,  // leave out segments that join nothing and are no longer than L
 }
 
 Options is cli.Cli {
-  drawing as "DRAWING", joins as "--joins TABLE", bridge as "--bridge D"
+  drawing as "DRAWING",
+  joins as "--joins TABLE",
+  bridge as "--bridge D",
+  drop_specks as "--drop-specks L"
 }
 
 data Failure { exit_code: u8, message: Text }
@@ -39,13 +44,16 @@ fn run(options: Options) {
   rules = load(options.joins.path(), input.read_joins)
   strokes = load(options.drawing.path(), input.read_drawing)
   if options.bridge is some(reach) {
-    bridged = bridges.build(strokes, rules, reach)
-    io.with_stdout(add => report.write_bridged(bridged, add)) catch e { fail incomplete(e) }
-    io.print_error(report.bridged_summary(bridged))
+    var bridged = bridges.build(strokes, rules, reach)
+    sifted = specks.sift(strokes, bridged.network, options.drop_specks)
+    bridged.parts = sifted.parts_left(bridged.parts)
+    io.with_stdout(add => report.write_bridged(bridged, sifted, add)) catch e { fail incomplete(e) }
+    io.print_error(report.bridged_summary(bridged, sifted))
   } else {
     built = network.build(strokes, rules)
-    io.with_stdout(add => report.write(strokes, built, add)) catch e { fail incomplete(e) }
-    io.print_error(report.summary(built))
+    sifted = specks.sift(strokes, built, options.drop_specks)
+    io.with_stdout(add => report.write(strokes, built, sifted, add)) catch e { fail incomplete(e) }
+    io.print_error(report.summary(built, sifted))
   }
 }
 

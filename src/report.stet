@@ -7,6 +7,7 @@ import ./bridges { Bridge, Bridged }
 import ./chain { Piece }
 import ./meetings { Meeting }
 import ./network { Network, Stroke }
+import ./specks { Sifted }
 
 type Coordinates = (Text, Text)
 
@@ -42,13 +43,16 @@ data BridgeRecord is Json {
 
 data PartRecord is Json { segments: List<Int> }
 
-pub fn write<E>(strokes: [Stroke], built: Network, add: fn([u8]) fails E) {
-  write_network(strokes, built, add)
+data DroppedRecord is Json { segment: Int, layer: Text, from: Coordinates, to: Coordinates }
+
+pub fn write<E>(strokes: [Stroke], built: Network, sifted: Sifted, add: fn([u8]) fails E) {
+  write_network(strokes, built, sifted.kept, add)
+  write_dropped(strokes, sifted, add)
   add("\n]}\n")
 }
 
-pub fn write_bridged<E>(bridged: Bridged, add: fn([u8]) fails E) {
-  write_network(bridged.strokes, bridged.network, add)
+pub fn write_bridged<E>(bridged: Bridged, sifted: Sifted, add: fn([u8]) fails E) {
+  write_network(bridged.strokes, bridged.network, sifted.kept, add)
 
   add("\n],\"bridges\":[")
   drawn_count = bridged.strokes.size - bridged.made.size
@@ -68,15 +72,16 @@ pub fn write_bridged<E>(bridged: Bridged, add: fn([u8]) fails E) {
     add(line_for(index, json.encode(PartRecord { segments: numbered(members) })))
   }
 
+  write_dropped(bridged.strokes, sifted, add)
   add("\n]}\n")
 }
 
 // Leaves the last list open.
-fn write_network<E>(strokes: [Stroke], built: Network, add: fn([u8]) fails E) {
+fn write_network<E>(strokes: [Stroke], built: Network, kept: [Size], add: fn([u8]) fails E) {
   add("\{\"pieces\":[")
   var written = 0
-  for index, each in built.chains {
-    for piece in each.pieces() {
+  for index in kept {
+    for piece in built.chains[index].pieces() {
       add(line_for(written, json.encode(piece_record(index, strokes[index].layer, piece))))
       written += 1
     }
@@ -101,6 +106,23 @@ fn write_network<E>(strokes: [Stroke], built: Network, add: fn([u8]) fails E) {
   add("\n],\"forbidden\":[")
   for index, each in built.forbidden {
     record = MeetingRecord { ..meeting_record(built.meetings[each.meeting]), layers: each.layers }
+    add(line_for(index, json.encode(record)))
+  }
+}
+
+// Leaves the last list open. It adds none if specks weren't looked for.
+fn write_dropped<E>(strokes: [Stroke], sifted: Sifted, add: fn([u8]) fails E) {
+  dropped = sifted.dropped else return
+  add("\n],\"dropped\":[")
+  for index, id in dropped {
+    stroke = strokes[id]
+    record = DroppedRecord {
+      segment: id + 1,
+      layer: stroke.layer,
+      from: stroke.segment.start.point().coordinates(),
+      to: stroke.segment.end.point().coordinates(),
+    }
+
     add(line_for(index, json.encode(record)))
   }
 }
@@ -145,10 +167,14 @@ fn bridge_record(bridge: Bridge) -> BridgeRecord {
   }
 }
 
-pub fn summary(built: Network) -> Text {
-  pieces = built.chains.sum(each => each.cuts.size + 1)
+pub fn summary(built: Network, sifted: Sifted) -> Text {
+  network_totals(built, sifted.kept) + dropped_total(sifted)
+}
+
+fn network_totals(built: Network, kept: [Size]) -> Text {
+  pieces = kept.sum(index => built.chains[index].cuts.size + 1)
   [
-    built.chains.size.with_noun("segment", "segments"),
+    kept.size.with_noun("segment", "segments"),
     pieces.with_noun("piece", "pieces"),
     built.junctions.size.with_noun("junction", "junctions"),
     built.meetings.size.with_noun("meeting", "meetings"),
@@ -156,11 +182,15 @@ pub fn summary(built: Network) -> Text {
   ].join(", ")
 }
 
-pub fn bridged_summary(bridged: Bridged) -> Text {
+pub fn bridged_summary(bridged: Bridged, sifted: Sifted) -> Text {
   [
-    summary(bridged.network),
+    network_totals(bridged.network, sifted.kept),
     bridged.made.size.with_noun("bridge", "bridges"),
     "{bridged.blocked.size.with_commas()} blocked",
     bridged.parts.size.with_noun("part", "parts"),
-  ].join(", ")
+  ].join(", ") + dropped_total(sifted)
+}
+
+fn dropped_total(sifted: Sifted) -> Text {
+  if sifted.dropped is some(dropped) { ", {dropped.size.with_commas()} dropped" } else { "" }
 }
