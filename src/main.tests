@@ -625,3 +625,58 @@ test "L has to be a whole number from 0 to the largest of 64 bits" with scenario
     }
   })
 }
+
+test "a dropped speck's forbidden meeting is still reported" with scenarios {
+  with_tool(() => {
+    rows = """
+      0,0,20,0,road
+      5,-1,5,1,rail
+      """
+    expect run_town("--drop-specks 2", rows) == CommandResult {
+      stdout: """
+        \{"pieces":[
+        \{"segment":1,"layer":"road","from":["0","0"],"to":["20","0"]}
+        ],"junctions":[
+        ],"meetings":[
+        \{"kind":"crossing","at":["5","0"],"segments":[1,2]}
+        ],"forbidden":[
+        \{"kind":"crossing","at":["5","0"],"segments":[1,2],"layers":[["rail","road"]]}
+        ],"dropped":[
+        \{"segment":2,"layer":"rail","from":["5","-1"],"to":["5","1"]}
+        ]}
+
+        """,
+      stderr: "1 segment, 1 piece, 0 junctions, 1 meeting, 1 forbidden, 1 dropped\n",
+    }
+  })
+}
+
+test "a blocked bridge still names the specks that it links or is blocked by" with scenarios {
+  with_tool(() => {
+    rows = """
+      0,0,20,0,road
+      5,2,5,4,road
+      4,1,6,1,rail
+      """
+    expect run_town("--bridge 2 --drop-specks 2", rows) == CommandResult {
+      stdout: """
+        \{"pieces":[
+        \{"segment":1,"layer":"road","from":["0","0"],"to":["20","0"]}
+        ],"junctions":[
+        ],"meetings":[
+        ],"forbidden":[
+        ],"bridges":[
+        ],"blocked":[
+        \{"layer":"road","from":["5","2"],"to":["5","0"],"links":[2,1],"by":[3]}
+        ],"parts":[
+        \{"segments":[1]}
+        ],"dropped":[
+        \{"segment":2,"layer":"road","from":["5","2"],"to":["5","4"]},
+        \{"segment":3,"layer":"rail","from":["4","1"],"to":["6","1"]}
+        ]}
+
+        """,
+      stderr: "1 segment, 1 piece, 0 junctions, 0 meetings, 0 forbidden, 0 bridges, 1 blocked, 1 part, 2 dropped\n",
+    }
+  })
+}
