@@ -12,11 +12,12 @@ from itertools import combinations, zip_longest
 JOINS = {("road", "road"), ("path", "road"), ("pipe", "pipe")}
 
 
-def run(segments, stdout=subprocess.PIPE, reach=None):
+def run(segments, stdout=subprocess.PIPE, reach=None, limit=None):
     with open("joins.csv", "w") as file:
         file.write("layer,joins\n" + "".join(f"{a},{b}\n" for a, b in JOINS))
     rows = "".join(f"{a[0]},{a[1]},{b[0]},{b[1]},{layer}\n" for a, b, layer in segments)
     options = [] if reach is None else ["--bridge", str(reach)]
+    options += [] if limit is None else ["--drop-specks", str(limit)]
     return subprocess.run(
         [os.environ["PROGRAM"], "-", "--joins", "joins.csv", *options],
         input="x1,y1,x2,y2,layer\n" + rows,
@@ -310,8 +311,32 @@ def check_bridges(drawing, reach):
                 assert part_of[i] == part_of[j] or {i, j} in excused
 
 
-def expect_summary(segments, expected, reach=None):
-    summary = run(segments, subprocess.DEVNULL, reach).stderr
+def check_specks(drawing, limit, reach=None):
+    """Checks that --drop-specks takes out just the specks' pieces and parts, and lists them."""
+    whole = json.loads(run(drawing, reach=reach).stdout)
+    joined = {number for junction in whole["junctions"] for number in junction["segments"]}
+    specks = {
+        number: {"segment": number, "layer": layer, "from": texts(a), "to": texts(b)}
+        for number, (a, b, layer) in enumerate(drawing, 1)
+        if number not in joined and (b[0] - a[0]) ** 2 + (b[1] - a[1]) ** 2 <= limit**2
+    }
+    assert len(specks) > 20, "the drawing has too few specks to show much"
+    assert any(specks.keys() & meeting["segments"] for meeting in whole["forbidden"])
+
+    expected = {**whole, "dropped": list(specks.values())}
+    expected["pieces"] = [piece for piece in whole["pieces"] if piece["segment"] not in specks]
+    if reach is not None:
+        assert any(specks.keys() & record["links"] for record in whole["blocked"])
+        expected["parts"] = [p for p in whole["parts"] if not specks.keys() & p["segments"]]
+
+    network = json.loads(run(drawing, reach=reach, limit=limit).stdout)
+    assert list(network) == list(expected)
+    for name, records in expected.items():
+        expect_records(network[name], records)
+
+
+def expect_summary(segments, expected, reach=None, limit=None):
+    summary = run(segments, subprocess.DEVNULL, reach, limit).stderr
     assert summary == expected + "\n", summary
 
 
@@ -343,4 +368,19 @@ expect_summary(
     "199,800 segments, 199,800 pieces, 199,600 junctions, 199,600 meetings, 0 forbidden, "
     "99,800 bridges, 0 blocked, 200 parts",
     reach=3,
+)
+
+check_specks(scatter(3000, 100, 4), 3)
+check_specks(scatter(3000, 100, 4), 3, reach=2)
+check_specks(scatter(2000, 2**63, 2**59), 2**59)
+check_specks(scatter(2000, 2**63, 2**59), 2**59, reach=2**57)
+
+# Each row is 250 dashes end to end, with a speck above each that's out of a bridge's reach.
+expect_summary(
+    [((10 * i, 4 * row), (10 * i + 10, 4 * row), "road") for row in range(200) for i in range(250)]
+    + [((10 * i, y), (10 * i + 3, y), "road") for y in range(2, 800, 4) for i in range(250)],
+    "50,000 segments, 50,000 pieces, 49,800 junctions, 49,800 meetings, 0 forbidden, "
+    "0 bridges, 0 blocked, 200 parts, 50,000 dropped",
+    reach=1,
+    limit=10,
 )
