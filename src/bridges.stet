@@ -29,6 +29,7 @@ pub fn build(drawing: [Stroke], rules: JoinTable, reach: Reach) -> Bridged {
   // The drawing's segments never move. With the bridges added, they give the very same network.
   claim result.strokes == drawing + result.made.map(bridge => bridge.stroke)
   claim identical(result.network, network.build(result.strokes, rules))
+  claim result.network.chains.size == result.strokes.size
 
   // Two segments that may join and are within reach end up in one part, or their bridge is blocked.
   claim every i in 0..drawing.size, j in 0..drawing.size {

@@ -55,6 +55,8 @@ pub fn Distance.compare(self, other: Distance) -> Sign {
 }
 
 pub fn Segment.is_no_longer_than(self, limit: Int) -> Bool {
+  claim result == is_short(@end.x - @start.x, @end.y - @start.y, 1, limit)
+
   Distance { square: squared_distance(@start, @end), scale: Whole(1) }.is_at_most(limit)
 }
 

@@ -79,9 +79,19 @@ proof fn parts_split_no_join(
 
   claim every members in found { nearby.splits_no_join(members, strokes, rules) }
 
-  prove every i in 0..strokes.size, j in 0..strokes.size {
+  joins_have_junctions(built.junctions, strokes, rules)
+}
+
+pub proof fn joins_have_junctions(
+  junctions: [network.Junction],
+  strokes: [Stroke],
+  rules: JoinTable,
+) {
+  require every point: Point { network.joins_are_made(junctions, point, strokes, rules) }
+
+  claim every i in 0..strokes.size, j in 0..strokes.size {
     if i != j and nearby.meet_and_may_join(strokes[i], strokes[j], rules) {
-      any junction in built.junctions { junction.segments.has(i) and junction.segments.has(j) }
+      any junction in junctions { junction.segments.has(i) and junction.segments.has(j) }
     }
   } by {
     geometry.meet_at_end_or_angle(strokes[i].segment, strokes[j].segment)
