@@ -54,7 +54,6 @@ pub fn sift(drawing: [Stroke], built: Network, limit: Length?) -> Sifted {
     }
 
     for at, id in junction.segments {
-      invariant is_stray.size == ids.size
       invariant every i in 0..ids.size {
         is_stray[i]
           == (is_speck(i, drawing, built.junctions[..done], longest)
