@@ -105,6 +105,29 @@ most are. 5,000 that share one end take about 8 seconds, and 10,000 long diagona
 take about 20. 1,000 long diagonals across 100,000 short segments take about 30, and so does a D
 that spans a whole plan of 3,000.
 
+## Dropping specks
+
+    tmp/main example/drawing.csv --joins example/joins.csv --drop-specks 5
+
+`--drop-specks L` drops each of the drawing's segments that's in no junction, and whose exact length
+is L or less. L is a whole number from 0 to 9223372036854775807. Short segments that join each other
+aren't specks, and the segments that stay keep their numbers. With `--bridge D`, the bridges are
+worked out and numbered first, so a short segment that a bridge joins stays too.
+
+A dropped segment has no pieces, and is in no part. One more list comes last, even if it's empty,
+and has each of them as it was drawn, in ascending order:
+
+    ],"dropped":[
+    {"segment":4,"layer":"rail","from":["8","-2"],"to":["8","3"]}
+    ]}
+
+**Dropping hides no forbidden meeting and no blocked bridge.** `meetings`, `forbidden` and `blocked`
+are just as they are without the option, so they may name a segment that's in `dropped`. A speck
+can still block a bridge.
+
+The totals leave out the dropped segments, with their pieces and parts, and end with, for example,
+`, 1 dropped`. A run takes about as long as it does without the option.
+
 ## What's proved, and what's tested
 
 These are proved of the network that the command builds, for any drawing and any table. The claims
@@ -147,6 +170,19 @@ any D. The claims are on `build` in src/bridges.stet.
 - Each segment is in just one part, which has all that junctions connect it to and no others, in
   ascending order.
 
+With `--drop-specks L`, all of those hold of the network before the specks' pieces and parts are
+left out, and these are proved too, for any L. The claims are in src/specks.stet and
+src/proofs/specks.stet.
+
+- A segment is dropped just if it's one of the drawing's, is in no junction and is no longer than L.
+- Each segment is kept or dropped, and never both. Both lists are in ascending order. Without the
+  option, all are kept.
+- A dropped segment touches no segment or bridge that it may join.
+- The parts that are left have just the kept segments, in the same order as before. Two segments are
+  in one part just if they were before.
+
+Dropping only reads the network, so it can't change a junction, a meeting or a piece.
+
 The proofs start with the segments and the table as they've been read, and stop at the network in
 memory. They assume the claims of Stet's own libraries, and only cover a run that finishes.
 
@@ -162,9 +198,12 @@ Only tested:
 - The order of turns and of targets, and that a target which is connected nearby is skipped, but not
   one that's only connected further away. That a bridge ends at the rounded nearest point.
 - That `by` has all that was in the way, in order, and the order of `blocked` and of `parts`.
+- That the `pieces` which are written are just those of the kept segments, and that `dropped` and
+  the totals agree with them.
 - Reading the CSV, reducing fractions, writing the JSON and the exit codes.
 
 The whole network, in its order, is compared with a model that tries every pair. test/large.py does
 the same for the built program's meetings and junctions, on thousands of segments, and on Ts,
 overlaps and near misses with 64-bit coordinates. Both compare the bridges, the blocked ones and the
-parts too.
+parts too. The specks are compared with the model's, and test/large.py checks that dropping them
+changes nothing else in the output.
