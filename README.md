@@ -134,20 +134,21 @@ These are proved of the network that the command builds, for any drawing and any
 are on `build` in src/network.stet and `Chain.pieces` in src/chain.stet.
 
 - Wherever two segments have a point in common, a meeting covers that point and lists them both.
-- Every meeting is really there, so a near miss makes none. It has its exact place, the kind that's
-  described above, and just the segments that are on the whole of it. An overlap begins and ends
-  where some segment along its line does, and none does so inside it. No overlap is listed twice.
-- A point has one crossing, T or shared end if two segments have just that point in common, however
-  many more are there, and otherwise it has none.
+- Every meeting is really there, so a near miss makes none. It has its exact place and the kind
+  that's described above. It lists the segments that are on the whole of it, and no others.
+- An overlap starts and stops at segments' ends along its line, with no such end in between. It's
+  listed only once.
+- Where two segments have only one point in common, that point has exactly one crossing, T or shared
+  end, however many more segments are there. No other point has one.
 - In every meeting, each pair of layers that may not join is reported as forbidden, and no other.
 - A segment is split only where it meets one whose layer it may join.
-- Two segments that may join share a junction wherever they cross or touch, and at both ends of the
-  whole stretch that those two share. A chain of allowed joins links all the layers of a junction,
-  so unrelated ones are never merged, but two that may not join can be linked by a third (see
-  NOTES.md). No segment is in two junctions at one point.
+- Two segments that may join share a junction wherever they cross or touch. If they overlap, they
+  share one at each end of the stretch that they have in common.
+- Layers share a junction only if allowed joins link them there. So two that may not join can still
+  share one, through a third (see NOTES.md). No segment is in two junctions at one point.
 - A segment's pieces run from its start to its end along its own line, with no gap, no doubling
-  back and no empty piece. Their ends name just the junctions that list the segment, each at its
-  own place.
+  back and no empty piece. Each junction that lists the segment is named by the pieces that end
+  there, and they name no others.
 - Meetings and junctions are listed from left to right, and upward where x is the same. An overlap
   is listed at its later end, before any meeting at that point.
 
@@ -162,24 +163,25 @@ any D. The claims are on `build` in src/bridges.stet.
 - Any two of the drawing's segments that may join and come within D of each other end up in one
   part, or are the `links` of a blocked bridge.
 - No bridge meets a segment or bridge whose layer it may not join.
-- Each bridge, made or blocked, starts at an end of one of the drawing's segments. It meets its
-  target, which is another of them that the first may join, and is within D of that end. It has the
+- Each bridge, made or blocked, starts at an end of one of the drawing's segments and reaches
+  another, its target. The two may join, and the target is within D of that end. The bridge has the
   end's layer if that may join itself, and otherwise the target's.
-- A blocked bridge lists at least one segment, and it would meet and may not join each that it
-  lists.
-- Each segment is in just one part, which has all that junctions connect it to and no others, in
-  ascending order.
+- A blocked bridge names at least one segment in `by`. Each is really in its way, and is on a layer
+  that the bridge may not join.
+- Each segment is in exactly one part. A part lists, in ascending order, all the segments that
+  junctions connect to each other, and no others.
 
 With `--drop-specks L`, all of those hold of the network before the specks' pieces and parts are
 left out, and these are proved too, for any L. The claims are in src/specks.stet and
 src/proofs/specks.stet.
 
-- A segment is dropped just if it's one of the drawing's, is in no junction and is no longer than L.
+- Every segment of the drawing that's in no junction and is no longer than L is dropped. Nothing
+  else is.
 - Each segment is kept or dropped, and never both. Both lists are in ascending order. Without the
   option, all are kept.
 - A dropped segment touches no segment or bridge that it may join.
-- The parts that are left have just the kept segments, in the same order as before. Two segments are
-  in one part just if they were before.
+- The parts that are left have all the kept segments and no dropped one. No part is split or merged,
+  and their order stays the same.
 
 Dropping only reads the network, so it can't change a junction, a meeting or a piece.
 
@@ -200,6 +202,7 @@ Only tested:
 - That `by` has all that was in the way, in order, and the order of `blocked` and of `parts`.
 - That the `pieces` which are written are just those of the kept segments, and that `dropped` and
   the totals agree with them.
+- That the command passes D and L to the proved code, and prints what that returns.
 - Reading the CSV, reducing fractions, writing the JSON and the exit codes.
 
 The whole network, in its order, is compared with a model that tries every pair. test/large.py does
