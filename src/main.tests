@@ -680,3 +680,30 @@ test "a blocked bridge still names the specks that it links or is blocked by" wi
     }
   })
 }
+
+test "ditto marks are refused, and don't swallow the rows between them" with scenarios {
+  with_tool(() => {
+    drawing = """
+      x1,y1,x2,y2,layer,note
+      0,0,10,0,road,new
+      2,-1,2,1,road,"
+      4,-1,4,1,road,
+      6,-1,6,1,rail,"
+
+      """
+    expect run_command("- --joins joins", input: drawing) == CommandResult {
+      exit_code: 1,
+      stderr: "sweep: standard input: line 3: a quote isn't closed on its line\n",
+    }
+  })
+}
+
+test "a table's cell can't hold a line break" with scenarios {
+  with_tool(() => {
+    scenarios.write_file("table", "layer,joins\nroad,road\n\n\",path\n\",rail\n")
+    expect run_command("cross --joins table") == CommandResult {
+      exit_code: 1,
+      stderr: "sweep: table: line 4: a quote isn't closed on its line\n",
+    }
+  })
+}
