@@ -7,6 +7,11 @@ fn problem_with(text: Str) -> Text {
   "none"
 }
 
+fn problem_with_table(text: Str) -> Text {
+  _ = read_joins(text) catch e { return "{e.line}: {e.message}" }
+  "none"
+}
+
 expect read_drawing(header).is_empty()
 
 test "a spreadsheet's export is read, with its columns in any order" {
@@ -125,11 +130,15 @@ test "a bad header is refused with its own line and reason" {
   expect problem_with("\n\nx1,y1\n").starts_with("3: expected a header")
 }
 
-table Mistake      | text: Str  | reason: Str {
-  bare_quote       | "6\" pipe" | "an unquoted cell contains a quote"
-  text_after_quote | "\"a\"b"   | "there's text after a cell's closing quote"
-  unclosed_quote   | "\"a"      | "a quote isn't closed"
-  bare_cr          | "a\rb"     | "a CR isn't followed by an LF"
+table Mistake      | text: Str   | reason: Str {
+  bare_quote       | "6\" pipe"  | "an unquoted cell contains a quote"
+  text_after_quote | "\"a\"b"    | "there's text after a cell's closing quote"
+  unclosed_quote   | "\"a"       | "a quote isn't closed on its line"
+  bare_cr          | "a\rb"      | "a CR isn't followed by an LF"
+  quoted_lf        | "\"a\nb\""  | "a quote isn't closed on its line"
+  quoted_crlf      | "\"\r\n\""  | "a quote isn't closed on its line"
+  quoted_cr        | "\"a\rb\""  | "a cell holds a carriage return"
+  lf_then_text     | "\"a\nb\"c" | "a quote isn't closed on its line"
 }
 
 // How many empty lines come before the header, and before each row.
@@ -151,6 +160,53 @@ test "a mistake on any line is reported there, with its reason" (
   }
 
   expect problem_with(lines.join("\n")) == "{bad_line}: {mistake.reason}"
+}
+
+test "a line break is refused even in a cell that's otherwise blank, and alone" {
+  row = "\"{each("\n", "\r", " \r\n ")}\"\n"
+  expect read_drawing("{row}{header}") fails Problem { line: 1, .. }
+  expect read_drawing("{header}{row}") fails Problem { line: 2, .. }
+}
+
+table Note     | text: Str           | is_whole: Bool {
+  empty        | ""                  | true
+  plain        | "new"               | true
+  quoted       | "\"a, 6\"\" kerb\"" | true
+  quoted_ditto | "\"\"\"\""          | true
+  ditto        | "\""                | false
+  opening      | "\"a"               | false
+  closing      | "a\""               | false
+}
+
+// A line with no note at all is blank.
+fn with_notes(columns: Str, notes: [Note?], cells_on: fn(Int) -> Text) -> Text {
+  var text = "{columns},note\n"
+  for index, note in notes {
+    text.add(if note is some(given) { "{cells_on(index)},{given.text}\n" } else { "\n" })
+  }
+
+  text
+}
+
+test "each line that isn't blank is one segment or pair, or else is refused" (notes: List<Note?>) {
+  drawing = with_notes("x1,y1,x2,y2,layer", notes, i => "{i},0,{i},1,road")
+  pairs = with_notes("layer,joins", notes, i => "road,{i}")
+  if notes.find_where(note => note is some(given) and not given.is_whole) is some(index) {
+    line = index + 2
+    expect problem_with(drawing).starts_with("{line}: ")
+    expect problem_with_table(pairs).starts_with("{line}: ")
+    return
+  }
+
+  var strokes = List<Stroke>(), rules = JoinTable()
+  for i, note in notes {
+    if note is none { continue }
+    strokes.push(Stroke { segment: segment(i, 0, i, 1), layer: "road" })
+    rules.allow("road", "{i}")
+  }
+
+  expect read_drawing(drawing) == strokes
+  expect read_joins(pairs) == rules
 }
 
 test "a row of the table allows its pair both ways, and nothing else" {
