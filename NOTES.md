@@ -9,6 +9,8 @@
   relax those rules, or have such a speck kept.
 - **Should a speck block a bridge?** The ticket has the bridges worked out first, so it does, and
   the gap stays open although the speck is dropped. `by` still names it, or nothing would say why.
+- **Is a line of just `""` blank?** A line whose only cell is quoted, and is empty or all spaces, is
+  skipped as blank, since it holds nothing that could be lost. The owner could have it refused.
 
 ## Rules that always hold
 
@@ -34,6 +36,11 @@ With `--drop-specks L`:
 11. Only a segment that's in no junction, and is no longer than L, is ever dropped.
 12. Each of the drawing's segments is in `pieces` or in `dropped`, and never in both.
 13. Dropping changes no junction, and no piece of a segment that stays.
+
+In either file:
+
+14. Each line after the header, unless it's blank, is read as exactly one segment or one pair of
+    layers, or else the run is refused.
 
 ## Other rules
 

@@ -25,6 +25,10 @@ so **a layer joins itself only if it's listed with itself.**
     road,path
     rail,rail
 
+**Each row has to be on one line.** In either file, a cell that holds a line feed or a carriage
+return is a mistake, even in the header or an ignored column. So is a lone `"` for a ditto mark,
+which CSV writes as `""""`. The message names the line where the row starts.
+
 ## Output
 
 The network goes to standard output as JSON, and a line of totals to standard error.

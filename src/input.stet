@@ -1,5 +1,6 @@
 // Reads the drawing and the table of layers, which are both CSV with a header row.
 import csv
+import system
 import unicode
 import ./geometry { GridPoint, Segment }
 import ./joins { JoinTable }
@@ -33,21 +34,21 @@ data Row { line: Int, names: [Text], cells: [Text] }
 
 // csv.named_reader won't do here, as it refuses a repeated name even in columns that aren't read.
 fn each_row(text: Str, columns: [Str], handle: fn(Row) fails Problem) {
-  var reader = csv.reader(text, ',')
+  var reader = RowReader(text)
   names = read_header(edit reader, columns)
-  while next_row(edit reader) {
-    if reader.row.size != names.size {
+  while reader.next() {
+    if reader.cells().size != names.size {
       fail Problem { line: reader.line, message: "{csv.ErrorKind.wrong_cell_count.message()}" }
     }
 
-    handle(Row { line: reader.line, names, cells: reader.row })
+    handle(Row { line: reader.line, names, cells: reader.cells() })
   }
 }
 
 // The columns are checked here, or a table with one row and no header would pass as an empty one.
-fn read_header(edit reader: csv.Reader, columns: [Str]) -> List<Text> {
-  has_header = next_row(edit reader)
-  names = reader.row.map(name => unicode.trim(name).lower_ascii())
+fn read_header(edit reader: RowReader, columns: [Str]) -> List<Text> {
+  has_header = reader.next()
+  names = reader.cells().map(name => unicode.trim(name).lower_ascii())
   if not has_header or columns.any(column => names.count(name => name == column) != 1) {
     fail Problem {
       line: reader.line,
@@ -58,13 +59,44 @@ fn read_header(edit reader: csv.Reader, columns: [Str]) -> List<Text> {
   names
 }
 
-// Skips blank lines. The reader itself only skips those that are empty.
-fn next_row(edit reader: csv.Reader) -> Bool {
-  loop {
-    has_row = reader.next() catch e { fail Problem { line: e.line, message: "{e.kind.message()}" } }
-    if not has_row { return false }
-    if not (reader.row is [only] and only.is_blank()) { return true }
+// Reads each line as a row of its own, so that a stray quote can't take in the lines after it.
+type RowReader {
+  lines: List<Str>,
+  parser: csv.LineReader,
+  lines_read: Size = 0,
+  line: Int = 1,  // the number of the latest row's line
+}
+
+fn RowReader.new(text: Str) -> RowReader {
+  var parser = csv.line_reader(',')
+  parser.max_row_bytes = system.no_limit
+  RowReader { lines: text.lines(), parser }
+}
+
+fn RowReader.cells(self) -> [Text] { @parser.row }
+
+// Moves on to the next row that isn't blank, or returns false if there's none.
+fn RowReader.next(edit self) -> Bool {
+  while @lines.get(@lines_read) is some(text) {
+    @lines_read += 1
+    parsed = @parser.add_line(text)
+    if parsed is :need_input and not @parser.is_mid_row() { continue }  // The line is empty.
+
+    @line = @lines_read
+    match parsed {
+      :row => {}
+      :need_input => fail Problem { line: @line, message: "a quote isn't closed on its line" }
+      :invalid(kind) => fail Problem { line: @line, message: "{kind.message()}" }
+    }
+
+    if @cells().any(each => each.has('\r')) {
+      fail Problem { line: @line, message: "a cell holds a carriage return" }
+    }
+
+    if not (@cells() is [only] and only.is_blank()) { return true }
   }
+
+  false
 }
 
 fn cell(row: Row, column: Str) -> Str {

@@ -44,9 +44,15 @@ fn with_others(names: List<Text>, cells: List<Text>, others: [OtherColumn]) -> T
 
 test "no other columns change what either file says" (others: List<OtherColumn>) {
   drawing = with_others(["x1", "y1", "x2", "y2", "layer"], ["0", "1", "2", "3", "road"], others)
+  pairs = with_others(["layer", "joins"], ["road", "path"], others)
+  if others.any(other => other.cell.has('\n') or other.cell.has('\r')) {
+    expect read_drawing(drawing) fails Problem { line: 2, .. }
+    expect read_joins(pairs) fails Problem { line: 2, .. }
+    return
+  }
+
   expect read_drawing(drawing) == [Stroke { segment: segment(0, 1, 2, 3), layer: "road" }]
-  expect read_joins(with_others(["layer", "joins"], ["road", "path"], others))
-    == read_joins("layer,joins\nroad,path\n")
+  expect read_joins(pairs) == read_joins("layer,joins\nroad,path\n")
 }
 
 test "a column that's read can't be named twice" {
@@ -207,6 +213,11 @@ test "each line that isn't blank is one segment or pair, or else is refused" (no
 
   expect read_drawing(drawing) == strokes
   expect read_joins(pairs) == rules
+}
+
+test "a line may be of any length" {
+  layer = "a".repeat(2_000_000)
+  expect read_drawing("{header}0,1,2,3,{layer}") == [Stroke { segment: segment(0, 1, 2, 3), layer }]
 }
 
 test "a row of the table allows its pair both ways, and nothing else" {

@@ -707,3 +707,44 @@ test "a table's cell can't hold a line break" with scenarios {
     }
   })
 }
+
+test "quoted cells on one line are read" with scenarios {
+  with_tool(() => {
+    pairs = "Note,joins,layer\r\n\"at grade, only\",road,road\r\n,rail,rail\r\n"
+    scenarios.write_file("table", pairs)
+    rows: List<Text> = [
+      `x1,y1,x2,y2,layer,remark`,
+      `0,0,10,0,"road","new, 6"" kerb"`,
+      `2,-1,2,1,road,""""`,
+      `4,-1,4,1,road,`,
+      `6,-1,6,1,rail,""""`,
+      "",
+    ]
+
+    expect run_command("- --joins table", input: rows.join("\r\n")) == CommandResult {
+      stdout: """
+        \{"pieces":[
+        \{"segment":1,"layer":"road","from":["0","0"],"to":["2","0"],"to_junction":1},
+        \{"segment":1,"layer":"road","from":["2","0"],"to":["4","0"],"from_junction":1,"to_junction":2},
+        \{"segment":1,"layer":"road","from":["4","0"],"to":["10","0"],"from_junction":2},
+        \{"segment":2,"layer":"road","from":["2","-1"],"to":["2","0"],"to_junction":1},
+        \{"segment":2,"layer":"road","from":["2","0"],"to":["2","1"],"from_junction":1},
+        \{"segment":3,"layer":"road","from":["4","-1"],"to":["4","0"],"to_junction":2},
+        \{"segment":3,"layer":"road","from":["4","0"],"to":["4","1"],"from_junction":2},
+        \{"segment":4,"layer":"rail","from":["6","-1"],"to":["6","1"]}
+        ],"junctions":[
+        \{"id":1,"at":["2","0"],"segments":[1,2]},
+        \{"id":2,"at":["4","0"],"segments":[1,3]}
+        ],"meetings":[
+        \{"kind":"crossing","at":["2","0"],"segments":[1,2]},
+        \{"kind":"crossing","at":["4","0"],"segments":[1,3]},
+        \{"kind":"crossing","at":["6","0"],"segments":[1,4]}
+        ],"forbidden":[
+        \{"kind":"crossing","at":["6","0"],"segments":[1,4],"layers":[["rail","road"]]}
+        ]}
+
+        """,
+      stderr: "4 segments, 8 pieces, 2 junctions, 3 meetings, 1 forbidden\n",
+    }
+  })
+}
