@@ -748,3 +748,14 @@ test "quoted cells on one line are read" with scenarios {
     }
   })
 }
+
+test "a table that says no is refused, and doesn't allow the join" with scenarios {
+  with_tool(() => {
+    scenarios.write_file("table", "layer,joins,allowed\nroad,rail,no\n")
+    expect run_command("- --joins table", input: "{header}0,0,10,0,road\n5,-1,5,1,rail\n")
+      == CommandResult {
+        exit_code: 1,
+        stderr: "sweep: table: line 1: column 3, \"allowed\", isn't one of layer,joins,note\n",
+      }
+  })
+}
