@@ -42,18 +42,37 @@ fn with_others(names: List<Text>, cells: List<Text>, others: [OtherColumn]) -> T
   writer.take_text()
 }
 
-test "no other columns change what either file says" (others: List<OtherColumn>) {
-  drawing = with_others(["x1", "y1", "x2", "y2", "layer"], ["0", "1", "2", "3", "road"], others)
-  pairs = with_others(["layer", "joins"], ["road", "path"], others)
-  if others.any(other => other.cell.has('\n') or other.cell.has('\r')) {
-    expect read_drawing(drawing) fails Problem { line: 2, .. }
-    expect read_joins(pairs) fails Problem { line: 2, .. }
-    return
-  }
+fn OtherColumn.has_line_break(self) -> Bool { @cell.has('\n') or @cell.has('\r') }
 
-  expect read_drawing(drawing) == [Stroke { segment: segment(0, 1, 2, 3), layer: "road" }]
-  expect read_joins(pairs) == read_joins("layer,joins\nroad,path\n")
+test "no other columns change what a drawing says" (others: List<OtherColumn>) {
+  drawing = with_others(["x1", "y1", "x2", "y2", "layer"], ["0", "1", "2", "3", "road"], others)
+  if others.any(other => other.has_line_break()) {
+    expect read_drawing(drawing) fails Problem { line: 2, .. }
+  } else {
+    expect read_drawing(drawing) == [Stroke { segment: segment(0, 1, 2, 3), layer: "road" }]
+  }
 }
+
+test "a table's notes are ignored, and its first other column is refused" (
+  others: List<OtherColumn>,
+) {
+  pairs = with_others(["layer", "joins"], ["road", "path"], others)
+  headings = pairs.lines()[0].split(',').list()
+  if headings.find_where(name => name is "" | " " | "x" | "layers") is some(at) {
+    name = if headings[at].is_blank() { "with no name" } else { "\"{headings[at]}\"" }
+    expect problem_with_table(pairs) == "1: column {at + 1}, {name}, isn't one of layer,joins,note"
+  } else if others.any(other => other.has_line_break()) {
+    expect read_joins(pairs) fails Problem { line: 2, .. }
+  } else {
+    expect read_joins(pairs) == read_joins("layer,joins\nroad,path\n")
+  }
+}
+
+expect read_joins("NOTE,Joins,note,layer\nno,path,,road\n")
+  == read_joins("layer,joins\nroad,path\n")
+
+expect problem_with_table("\nlayer, Allowed ,joins,\n")
+  == "2: column 2, \"Allowed\", isn't one of layer,joins,note"
 
 test "a column that's read can't be named twice" {
   name = each("x1", "Y1", " x2", "y2 ", "layer")
