@@ -66,8 +66,8 @@ In either file:
 - Layer names are compared exactly, with their case, once the spaces around them are dropped,
   including Unicode's. A blank one is refused. The table may name layers that the drawing doesn't
   use.
-- Columns may come in any order and any case, but each only once. Other columns are ignored,
-  whatever their names, and so are lines that are empty or have only spaces.
+- Columns may come in any order and any case, but each that's read only once. Lines that are empty
+  or have only spaces are ignored.
 - A quoted cell can't have a space outside its quotes.
 - The first mistake in either file stops the run, with its line, and no network is printed. The
   table is read first. A file that isn't UTF-8 is refused as a whole, with no line.

@@ -25,6 +25,9 @@ so **a layer joins itself only if it's listed with itself.**
     road,path
     rail,rail
 
+The table may also have any number of `note` columns, which are ignored. **A table with any other
+column is refused,** even one with no name. The drawing's other columns are all ignored.
+
 **Each row has to be on one line.** In either file, a cell that holds a line feed or a carriage
 return is a mistake, even in the header or an ignored column. So is a lone `"` for a ditto mark,
 which CSV writes as `""""`. The message names the line where the row starts.

@@ -10,7 +10,7 @@ pub data Problem { line: Int, message: Text }
 
 pub fn read_drawing(text: Str) -> List<Stroke> {
   var strokes = List<Stroke>()
-  each_row(text, ["x1", "y1", "x2", "y2", "layer"], row => {
+  each_row(text, ["x1", "y1", "x2", "y2", "layer"], :anything, row => {
     start = GridPoint { x: coordinate(row, "x1"), y: coordinate(row, "y1") }
     end = GridPoint { x: coordinate(row, "x2"), y: coordinate(row, "y2") }
     if start == end {
@@ -25,17 +25,23 @@ pub fn read_drawing(text: Str) -> List<Stroke> {
 
 pub fn read_joins(text: Str) -> JoinTable {
   var rules = JoinTable()
-  each_row(text, ["layer", "joins"], row => rules.allow(cell(row, "layer"), cell(row, "joins")))
+  each_row(text, ["layer", "joins"], :only_notes, row => {
+    rules.allow(cell(row, "layer"), cell(row, "joins"))
+  })
+
   rules
 }
+
+// What a file may have beside the columns that are read.
+type OtherColumns = anything | only_notes
 
 // A row's cells, and the header's name for each.
 data Row { line: Int, names: [Text], cells: [Text] }
 
 // csv.named_reader won't do here, as it refuses a repeated name even in columns that aren't read.
-fn each_row(text: Str, columns: [Str], handle: fn(Row) fails Problem) {
+fn each_row(text: Str, columns: [Str], others: OtherColumns, handle: fn(Row) fails Problem) {
   var reader = RowReader(text)
-  names = read_header(edit reader, columns)
+  names = read_header(edit reader, columns, others)
   while reader.next() {
     if reader.cells().size != names.size {
       fail Problem { line: reader.line, message: "{csv.ErrorKind.wrong_cell_count.message()}" }
@@ -46,14 +52,24 @@ fn each_row(text: Str, columns: [Str], handle: fn(Row) fails Problem) {
 }
 
 // The columns are checked here, or a table with one row and no header would pass as an empty one.
-fn read_header(edit reader: RowReader, columns: [Str]) -> List<Text> {
+fn read_header(edit reader: RowReader, columns: [Str], others: OtherColumns) -> List<Text> {
   has_header = reader.next()
   names = reader.cells().map(name => unicode.trim(name).lower_ascii())
+  var faults = List<Text>()
   if not has_header or columns.any(column => names.count(name => name == column) != 1) {
-    fail Problem {
-      line: reader.line,
-      message: "expected a header with the columns {columns.join(",")}, once each",
-    }
+    faults.push("expected a header with the columns {columns.join(",")}, once each")
+  }
+
+  if has_header
+      and others is :only_notes
+      and names.find_where(name => name != "note" and not columns.has(name)) is some(at) {
+    heading = unicode.trim(reader.cells()[at])
+    shown = if heading.is_blank() { "with no name" } else { "\"{heading}\"" }
+    faults.push("column {at + 1}, {shown}, isn't one of {columns.join(",")},note")
+  }
+
+  if not faults.is_empty() {
+    fail Problem { line: reader.line, message: faults.join("; ") }
   }
 
   names

@@ -145,7 +145,8 @@ test "a missing header is refused" {
   expect read_joins("road,path\n") fails Problem { line: 1, .. }
   expect read_joins("road,road\n") fails Problem {
     line: 1,
-    message: "expected a header with the columns layer,joins, once each",
+    message: "expected a header with the columns layer,joins, once each; "
+      + "column 1, \"road\", isn't one of layer,joins,note",
   }
 }
 

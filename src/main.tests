@@ -69,7 +69,8 @@ test "bad input prints no network, and says where it's wrong" with scenarios {
 
     expect run_command("cross --joins cross") == CommandResult {
       exit_code: 1,
-      stderr: "sweep: cross: line 1: expected a header with the columns layer,joins, once each\n",
+      stderr: "sweep: cross: line 1: expected a header with the columns layer,joins, once each; "
+        + "column 1, \"x1\", isn't one of layer,joins,note\n",
     }
 
     scenarios.write_file("latin", [u8(0xe9)])
