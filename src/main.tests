@@ -760,3 +760,18 @@ test "a table that says no is refused, and doesn't allow the join" with scenario
       }
   })
 }
+
+test "an option that's given twice is refused, even with the same value" with scenarios {
+  with_tool(() => {
+    for (name, options) in [
+      ("--joins", "--joins joins"),
+      ("--joins", "--joins=table"),
+      ("--bridge", "--bridge 2 --bridge 2"),
+      ("--bridge", "--bridge=1 --drop-specks 1 --bridge 2"),
+      ("--drop-specks", "--drop-specks 0 --drop-specks 0"),
+    ] {
+      expect run_town(options, "0,0,10,0,road\n2,-1,2,1,road\n")
+        == CommandResult { exit_code: 2, stderr: "sweep: {name} was given twice (see --help)\n" }
+    }
+  })
+}
