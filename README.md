@@ -66,7 +66,8 @@ Segments are numbered from 1, in the drawing's order. Each coordinate is a fract
 
 It exits with 0 once the network is written, even if some meetings are forbidden. 1 is a mistake in
 a file, 2 a wrong option or a file that can't be read, and 3 output that couldn't be written. If
-its reader goes away, as `head` does, it exits with 141.
+its reader goes away, as `head` does, it exits with 141. Giving `--joins`, `--bridge` or
+`--drop-specks` twice is a wrong option, even with the same value.
 
 100,000 short segments take under a second. A crowded drawing takes 5 to 25 seconds and about 300 MB
 for each million meetings, and larger coordinates are the slower. Time also grows with the square of

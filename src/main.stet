@@ -62,7 +62,7 @@ fn incomplete(cause: io.Error) -> Failure {
 }
 
 fn main() -> u8 {
-  options = cli.read<Options>("sweep") catch e { return cli.report(e) }
+  options = cli.read<Options>("sweep", reject_repeats: true) catch e { return cli.report(e) }
   run(options) catch failure {
     return io.report(failure.exit_code, "sweep: {system.unquoted_line(failure.message)}")
   }
