@@ -775,3 +775,118 @@ test "an option that's given twice is refused, even with the same value" with sc
     }
   })
 }
+
+test "with a wide D, the first end is bridged to every loose segment" with scenarios {
+  with_tool(() => {
+    rows = """
+      0,0,10,5,road
+      50,0,60,5,road
+      100,0,110,5,road
+      0,50,10,55,road
+      50,50,60,55,road
+      100,50,110,55,road
+      """
+    expect run_town("--bridge 4000", rows) == CommandResult {
+      stdout: """
+        \{"pieces":[
+        \{"segment":1,"layer":"road","from":["0","0"],"to":["10","5"],"from_junction":1,"to_junction":3},
+        \{"segment":2,"layer":"road","from":["50","0"],"to":["60","5"],"from_junction":4},
+        \{"segment":3,"layer":"road","from":["100","0"],"to":["110","5"],"from_junction":6},
+        \{"segment":4,"layer":"road","from":["0","50"],"to":["10","55"],"from_junction":2},
+        \{"segment":5,"layer":"road","from":["50","50"],"to":["60","55"],"from_junction":5},
+        \{"segment":6,"layer":"road","from":["100","50"],"to":["110","55"],"from_junction":7},
+        \{"segment":7,"layer":"road","from":["0","0"],"to":["50","0"],"from_junction":1,"to_junction":4},
+        \{"segment":8,"layer":"road","from":["0","0"],"to":["0","50"],"from_junction":1,"to_junction":2},
+        \{"segment":9,"layer":"road","from":["0","0"],"to":["50","50"],"from_junction":1,"to_junction":5},
+        \{"segment":10,"layer":"road","from":["0","0"],"to":["50","0"],"from_junction":1,"to_junction":4},
+        \{"segment":10,"layer":"road","from":["50","0"],"to":["100","0"],"from_junction":4,"to_junction":6},
+        \{"segment":11,"layer":"road","from":["0","0"],"to":["10","5"],"from_junction":1,"to_junction":3},
+        \{"segment":11,"layer":"road","from":["10","5"],"to":["100","50"],"from_junction":3,"to_junction":7}
+        ],"junctions":[
+        \{"id":1,"at":["0","0"],"segments":[1,7,8,9,10,11]},
+        \{"id":2,"at":["0","50"],"segments":[4,8]},
+        \{"id":3,"at":["10","5"],"segments":[1,11]},
+        \{"id":4,"at":["50","0"],"segments":[2,7,10]},
+        \{"id":5,"at":["50","50"],"segments":[5,9]},
+        \{"id":6,"at":["100","0"],"segments":[3,10]},
+        \{"id":7,"at":["100","50"],"segments":[6,11]}
+        ],"meetings":[
+        \{"kind":"shared_end","at":["0","0"],"segments":[1,7,8,9,10,11]},
+        \{"kind":"shared_end","at":["0","50"],"segments":[4,8]},
+        \{"kind":"overlap","from":["0","0"],"to":["10","5"],"segments":[1,11]},
+        \{"kind":"overlap","from":["0","0"],"to":["50","0"],"segments":[7,10]},
+        \{"kind":"t","at":["50","0"],"segments":[2,7,10]},
+        \{"kind":"shared_end","at":["50","50"],"segments":[5,9]},
+        \{"kind":"shared_end","at":["100","0"],"segments":[3,10]},
+        \{"kind":"shared_end","at":["100","50"],"segments":[6,11]}
+        ],"forbidden":[
+        ],"bridges":[
+        \{"segment":7,"layer":"road","from":["0","0"],"to":["50","0"],"links":[1,2]},
+        \{"segment":8,"layer":"road","from":["0","0"],"to":["0","50"],"links":[1,4]},
+        \{"segment":9,"layer":"road","from":["0","0"],"to":["50","50"],"links":[1,5]},
+        \{"segment":10,"layer":"road","from":["0","0"],"to":["100","0"],"links":[1,3]},
+        \{"segment":11,"layer":"road","from":["0","0"],"to":["100","50"],"links":[1,6]}
+        ],"blocked":[
+        ],"parts":[
+        \{"segments":[1,2,3,4,5,6,7,8,9,10,11]}
+        ]}
+
+        """,
+      stderr: "11 segments, 13 pieces, 7 junctions, 8 meetings, 0 forbidden, 5 bridges, 0 blocked, 1 part\n",
+    }
+  })
+}
+
+test "a gap beside a hub is blocked for each of the hub's roads, from both sides" with scenarios {
+  with_tool(() => {
+    rows = """
+      0,0,923880,382683,road
+      0,0,382683,923880,rail
+      0,0,-382683,923880,road
+      0,0,-923880,382683,rail
+      0,0,-923880,-382683,road
+      0,0,-382683,-923880,rail
+      0,0,382683,-923880,road
+      0,0,923880,-382683,rail
+      1,0,1000000,0,road
+      """
+    expect run_town("--bridge 1", rows) == CommandResult {
+      stdout: """
+        \{"pieces":[
+        \{"segment":1,"layer":"road","from":["0","0"],"to":["923880","382683"],"from_junction":2},
+        \{"segment":2,"layer":"rail","from":["0","0"],"to":["382683","923880"],"from_junction":1},
+        \{"segment":3,"layer":"road","from":["0","0"],"to":["-382683","923880"],"from_junction":2},
+        \{"segment":4,"layer":"rail","from":["0","0"],"to":["-923880","382683"],"from_junction":1},
+        \{"segment":5,"layer":"road","from":["0","0"],"to":["-923880","-382683"],"from_junction":2},
+        \{"segment":6,"layer":"rail","from":["0","0"],"to":["-382683","-923880"],"from_junction":1},
+        \{"segment":7,"layer":"road","from":["0","0"],"to":["382683","-923880"],"from_junction":2},
+        \{"segment":8,"layer":"rail","from":["0","0"],"to":["923880","-382683"],"from_junction":1},
+        \{"segment":9,"layer":"road","from":["1","0"],"to":["1000000","0"]}
+        ],"junctions":[
+        \{"id":1,"at":["0","0"],"segments":[2,4,6,8]},
+        \{"id":2,"at":["0","0"],"segments":[1,3,5,7]}
+        ],"meetings":[
+        \{"kind":"shared_end","at":["0","0"],"segments":[1,2,3,4,5,6,7,8]}
+        ],"forbidden":[
+        \{"kind":"shared_end","at":["0","0"],"segments":[1,2,3,4,5,6,7,8],"layers":[["rail","road"]]}
+        ],"bridges":[
+        ],"blocked":[
+        \{"layer":"road","from":["0","0"],"to":["1","0"],"links":[1,9],"by":[2,4,6,8]},
+        \{"layer":"road","from":["0","0"],"to":["1","0"],"links":[3,9],"by":[2,4,6,8]},
+        \{"layer":"road","from":["0","0"],"to":["1","0"],"links":[5,9],"by":[2,4,6,8]},
+        \{"layer":"road","from":["0","0"],"to":["1","0"],"links":[7,9],"by":[2,4,6,8]},
+        \{"layer":"road","from":["1","0"],"to":["0","1"],"links":[9,1],"by":[2]},
+        \{"layer":"road","from":["1","0"],"to":["0","-1"],"links":[9,7],"by":[8]},
+        \{"layer":"road","from":["1","0"],"to":["0","0"],"links":[9,3],"by":[2,4,6,8]},
+        \{"layer":"road","from":["1","0"],"to":["0","0"],"links":[9,5],"by":[2,4,6,8]}
+        ],"parts":[
+        \{"segments":[1,3,5,7]},
+        \{"segments":[2,4,6,8]},
+        \{"segments":[9]}
+        ]}
+
+        """,
+      stderr: "9 segments, 9 pieces, 2 junctions, 1 meeting, 1 forbidden, 0 bridges, 8 blocked, 3 parts\n",
+    }
+  })
+}
