@@ -2,13 +2,6 @@
 
 ## Open questions
 
-- **Should a dropped speck still be named in `meetings`, `forbidden` and `blocked`?** The ticket for
-  `--drop-specks` says to leave specks out of the output. But a speck may meet a layer that it may
-  not join, or be a link of a blocked bridge, and leaving those records out would break rules 1, 6
-  and 8. So the speck is dropped, and the records stay and are counted. The owner could instead
-  relax those rules, or have such a speck kept.
-- **Should a speck block a bridge?** The ticket has the bridges worked out first, so it does, and
-  the gap stays open although the speck is dropped. `by` still names it, or nothing would say why.
 - **Is a line of just `""` blank?** A line whose only cell is quoted, and is empty or all spaces, is
   skipped as blank, since it holds nothing that could be lost. The owner could have it refused.
 
@@ -41,6 +34,11 @@ In either file:
 
 14. Each line after the header, unless it's blank, is read as exactly one segment or one pair of
     layers, or else the run is refused.
+
+Of speed:
+
+15. With a D that spans a drawing of loose segments, or with a blocked gap beside a hub, twice the
+    segments take about four times as long to bridge.
 
 ## Other rules
 
@@ -93,4 +91,5 @@ In either file:
 
 - A short segment that only meets layers that it may not join, or whose bridges are all blocked, is
   in no junction, so it's a speck.
+- A dropped speck's meetings, forbidden meetings and blocked bridges still count in the totals.
 - A bridge is never a speck, however short it is.

@@ -2,7 +2,7 @@
 import ./box_tree { Bounds, BoxTree }
 import ./geometry { Distance, GridPoint, Point, Segment, share_a_point }
 import ./joins { JoinTable, together }
-import ./nearby { Search, are_connected }
+import ./nearby { KnownJoins, Search, are_connected }
 import ./network { Network, Stroke, segments_in }
 import ./parts
 
@@ -88,6 +88,7 @@ type Builder {
   drawing: [Stroke],
   strokes: List<Stroke>,
   tree: BoxTree,  // This has the bounds of every stroke.
+  known: KnownJoins = KnownJoins(),
   made: List<Bridge> = [],
   blocked: List<Blocked> = [],
 }
@@ -103,14 +104,14 @@ fn Builder.take_turn(edit self, source: Size, end: GridPoint, rules: JoinTable) 
   claim @is_sound(rules), @follows(old self, rules), @has_had_turn(source, end, rules)
 
   others = @others_near(source, end)
-  targets = @targets_among(others, source, end, rules)
-  var search = Search(source, others)
+  var search = Search(source, others, @known)
+  targets = @targets_among(others.filter(id => not search.has_reached(id)), source, end, rules)
   for done, target in targets {
     invariant @is_sound(rules), @follows(old self, rules)
     invariant search.is_sound(source, others, @strokes, rules)
     invariant every id in targets[..done] { @has_settled(source, id, rules) }
 
-    if search.reaches(target, @strokes, @tree, rules) { continue }
+    if search.reaches(target, edit @known, @strokes, rules) { continue }
 
     stroke = stroke_between(@strokes[source], end, @strokes[target], rules)
     bridge = Bridge { stroke, source, target }

@@ -1,5 +1,5 @@
 // Finds which of the strokes near an end are already connected to that end's own.
-import ./box_tree { Bounds, BoxTree }
+import ./box_tree { Bounds }
 import ./geometry { share_a_point }
 import ./joins { JoinTable }
 import ./network { Stroke }
@@ -24,10 +24,32 @@ pub spec fn are_connected(i: Size, j: Size, strokes: [Stroke], rules: JoinTable)
   }
 }
 
-// A search along strokes that meet and may join. It only goes as far as it's asked to.
+// The pairs of strokes that searches have found to meet and join. Each search follows these first,
+// so it only compares strokes to find what they don't lead to. It adds just the pairs that it
+// needed, so a thousand strokes through one point make about a thousand, and not half a million.
+pub type KnownJoins { partners: Map<Size, Set<Size>> = Map() }
+
+pub spec fn KnownJoins.is_sound(self, strokes: [Stroke], rules: JoinTable) -> Bool {
+  every i, partners in @partners {
+    every j in partners {
+      i < strokes.size and j < strokes.size and meet_and_may_join(strokes[i], strokes[j], rules)
+    }
+  }
+}
+
+pub fn KnownJoins.new() -> KnownJoins { KnownJoins {} }
+
+fn KnownJoins.add(edit self, i: Size, j: Size) {
+  _ = @partners.get_or_insert(i, Set()).add(j)
+  _ = @partners.get_or_insert(j, Set()).add(i)
+}
+
+// A search along strokes that meet and may join. It only explores as far as it's asked to.
+// No known join leads from a stroke that it has reached to one that's waiting.
 pub type Search {
-  unexplored: List<Size>,  // These are reached, but what they lead to may still be waiting.
+  unexplored: List<Size> = [],  // These are reached, but what they lead to may still be waiting.
   waiting: Set<Size>,
+  cut_off: Set<Size> = Set(),  // These are waiting, and no chain leads to them.
 }
 
 // All that the search has reached among `others` is connected to `source`.
@@ -46,50 +68,83 @@ pub spec fn Search.is_sound(
     }
 }
 
-pub spec fn Search.has_reached(self, id: Size) -> Bool { not @waiting.has(id) }
+pub fn Search.has_reached(self, id: Size) -> Bool { not @waiting.has(id) }
 
 // A chain may only go through `others`, and any strokes that are added later.
-pub fn Search.new(source: Size, others: [Size]) -> Search {
-  Search { unexplored: [source], waiting: Set.of(others) }
+pub fn Search.new(source: Size, others: [Size], known: KnownJoins) -> Search {
+  var search = Search { waiting: Set.of(others) }
+  search.reach(source, known)
+  search
 }
 
-// Adds a stroke that's known to be connected.
-pub fn Search.add(edit self, id: Size) { @unexplored.push(id) }
+// Adds a new stroke that's known to be connected.
+pub fn Search.add(edit self, id: Size) {
+  @unexplored.push(id)
+  @cut_off = Set()
+}
 
-// With more than this many waiting, it's quicker to ask the tree than to try each of them.
-const few = 64
+// Reaches a stroke, and all that known joins lead to from there.
+fn Search.reach(edit self, first: Size, known: KnownJoins) {
+  var next = @unexplored.size
+  _ = @waiting.swap_remove(first)
+  @unexplored.push(first)
+  while next < @unexplored.size {
+    from = @unexplored[next]
+    next += 1
+    partners = known.partners.get(from) else continue
+    for id in partners.intersection(@waiting) {
+      _ = @waiting.swap_remove(id)
+      @unexplored.push(id)
+    }
+  }
+}
 
-// The target has to be one of the search's `others`, and the tree has to have all of those.
+// Reaches each waiting stroke that `from` joins.
+fn Search.explore(
+  edit self,
+  from: Size,
+  edit known: KnownJoins,
+  strokes: [Stroke],
+  rules: JoinTable,
+) {
+  for id in @waiting.keys() {
+    if joins(strokes[from], strokes[id], rules) and @waiting.has(id) {
+      known.add(from, id)
+      @reach(id, known)
+    }
+  }
+}
+
+// The target has to be one of the search's `others`.
+//
+// This takes turns with a search back from the target, and the first to run out shows that there's
+// no chain. So a large side isn't explored to find that a small one is cut off from it.
 pub fn Search.reaches(
   edit self,
   target: Size,
+  edit known: KnownJoins,
   strokes: [Stroke],
-  tree: BoxTree,
   rules: JoinTable,
 ) -> Bool {
   claim if result { @has_reached(target) }
-  claim every source: Size, others: List<Size> {
-    if (old self).is_sound(source, others, strokes, rules) {
-      @is_sound(source, others, strokes, rules)
+
+  if @has_reached(target) { return true }
+  if @unexplored.is_empty() or @cut_off.has(target) { return false }
+
+  var back = Search(target, @waiting.keys(), known)
+  while not @has_reached(target) {
+    far = back.unexplored.pop() else {
+      @cut_off.add_all(@waiting.difference(back.waiting))
+      return false
     }
-  }
 
-  while @waiting.has(target) {
-    from = @unexplored.pop() else return false
-    bounds = Bounds.of(strokes[from].segment)
-    candidates = if @waiting.size <= few { @waiting.keys() } else { tree.touching(bounds) }
-    for id in candidates {
-      invariant every source: Size, others: List<Size> {
-        if (old self).is_sound(source, others, strokes, rules) {
-          @is_sound(source, others, strokes, rules) and are_connected(source, from, strokes, rules)
-        }
-      }
-
-      if @waiting.has(id) and joins(strokes[from], strokes[id], rules) {
-        proof chain_goes_on(from, id, strokes, rules)
-        _ = @waiting.swap_remove(id)
-        @unexplored.push(id)
-      }
+    if @unexplored.last_where(id => joins(strokes[id], strokes[far], rules)) is some(from) {
+      known.add(from, far)
+      @reach(far, known)
+    } else {
+      from = @unexplored.pop() else return false
+      back.explore(far, edit known, strokes, rules)
+      @explore(from, edit known, strokes, rules)
     }
   }
 

@@ -1,3 +1,4 @@
+import random
 import ./helpers { segment, table_of }
 
 // Each of these meets only the ones that it's listed next to.
@@ -8,33 +9,87 @@ fn zigzag(layers: [Text]) -> List<Stroke> {
   })
 }
 
-fn tree_of(strokes: [Stroke]) -> BoxTree { BoxTree.of(strokes.map(stroke => stroke.segment)) }
-
 test "a chain only goes through layers that may join" {
   rules = table_of([("road", "road"), ("road", "path")])
   strokes = zigzag(["path", "road", "path", "path", "road"])
-  var search = Search(0, [4, 3, 2, 1])
-  expect search.reaches(2, strokes, tree_of(strokes), rules)
-  expect not search.reaches(each(3, 4), strokes, tree_of(strokes), rules)
-  expect search.reaches(1, strokes, tree_of(strokes), rules)
+  var known = KnownJoins()
+  var search = Search(0, [4, 3, 2, 1], known)
+  expect search.reaches(2, edit known, strokes, rules)
+  expect not search.reaches(each(3, 4), edit known, strokes, rules)
+  expect search.reaches(1, edit known, strokes, rules)
 }
 
 test "a chain only goes through the strokes that are nearby, or added" {
   rules = table_of([("road", "road")])
   strokes = zigzag(["road", "road", "road", "road"])
-  var search = Search(0, [2, 3])
-  expect not search.reaches(3, strokes, tree_of(strokes), rules)
+  var known = KnownJoins()
+  var search = Search(0, [2, 3], known)
+  expect not search.reaches(3, edit known, strokes, rules)
   search.add(1)
-  expect search.reaches(3, strokes, tree_of(strokes), rules)
+  expect search.reaches(3, edit known, strokes, rules)
 }
 
 test "a search among many stops at the one that isn't nearby" {
   rules = table_of([("road", "road")])
-  strokes = zigzag(List.filled(4 * few, "road"))
-  others = List.filled_by(strokes.size, id => Size(id)).filter(id => id != 0 and id != few)
-  var search = Search(0, others)
-  expect search.reaches(few - 1, strokes, tree_of(strokes), rules)
-  expect not search.reaches(few + 1, strokes, tree_of(strokes), rules)
-  search.add(few)
-  expect search.reaches(4 * few - 1, strokes, tree_of(strokes), rules)
+  strokes = zigzag(List.filled(256, "road"))
+  others = List.filled_by(strokes.size, id => Size(id)).filter(id => id != 0 and id != 64)
+  var known = KnownJoins()
+  var search = Search(0, others, known)
+  expect search.reaches(63, edit known, strokes, rules)
+  expect not search.reaches(65, edit known, strokes, rules)
+  search.add(64)
+  expect search.reaches(255, edit known, strokes, rules)
+}
+
+test "a later search starts with the joins that are known, but only among those nearby" {
+  strokes = zigzag(["road", "road", "road", "road"])
+  var known = KnownJoins()
+  var search = Search(0, [1, 2, 3], known)
+  expect search.reaches(3, edit known, strokes, table_of([("road", "road")]))
+  expect Search(3, [0, 1, 2], known).has_reached(0)
+  expect not Search(3, [0, 2], known).has_reached(0)
+}
+
+test "a stroke that was cut off can be reached through one that's added" {
+  rules = table_of([("road", "road")])
+  strokes = zigzag(List.filled(8, "road"))
+  var known = KnownJoins()
+  var search = Search(0, [1, 2, 3, 4, 6, 7], known)
+  expect not search.reaches(6, edit known, strokes, rules)
+  search.add(5)
+  expect search.reaches(7, edit known, strokes, rules)
+}
+
+fn chained_to(source: Size, others: [Size], strokes: [Stroke], rules: JoinTable) -> List<Size> {
+  var members: List<Size> = [source]
+  while others.first_where(
+    i => not members.has(i) and members.any(j => joins(strokes[i], strokes[j], rules))
+  ) is some(next) {
+    members.push(next)
+  }
+
+  members
+}
+
+test "each search finds just what a chain leads to, whatever the earlier ones found" {
+  var rng = random.new(each(0..20)), known = KnownJoins()
+  rules = table_of([("road", "road"), ("road", "path")])
+  strokes = List.filled_by(30, _ => {
+    (x, y) = (rng.below(9), rng.below(9))
+    Stroke {
+      segment: segment(x, y, x + 1 + rng.below(4), y - 4 + rng.below(9)),
+      layer: if rng.below(3) == 0 { "path" } else { "road" },
+    }
+  })
+
+  var ids = List.filled_by(strokes.size, id => Size(id))
+  for _ in 0..20 {
+    rng.shuffle(edit ids)
+    (source, others) = (ids[0], ids[1..10 + rng.below(21)])
+    members = chained_to(source, others, strokes, rules)
+    var search = Search(source, others, known)
+    for target in others {
+      expect search.reaches(target, edit known, strokes, rules) == members.has(target)
+    }
+  }
 }
