@@ -29,9 +29,13 @@ pub spec fn are_connected(i: Size, j: Size, strokes: [Stroke], rules: JoinTable)
 // needed, so a thousand strokes through one point make about a thousand, and not half a million.
 pub type KnownJoins { partners: Map<Size, Set<Size>> = Map() }
 
+spec fn KnownJoins.has(self, i: Size, j: Size) -> Bool {
+  @partners.get(i) is some(partners) and partners.has(j)
+}
+
 pub spec fn KnownJoins.is_sound(self, strokes: [Stroke], rules: JoinTable) -> Bool {
-  every i, partners in @partners {
-    every j in partners {
+  every i: Size, j: Size {
+    if @has(i, j) {
       i < strokes.size and j < strokes.size and meet_and_may_join(strokes[i], strokes[j], rules)
     }
   }
@@ -40,6 +44,10 @@ pub spec fn KnownJoins.is_sound(self, strokes: [Stroke], rules: JoinTable) -> Bo
 pub fn KnownJoins.new() -> KnownJoins { KnownJoins {} }
 
 fn KnownJoins.add(edit self, i: Size, j: Size) {
+  claim every a: Size, b: Size {
+    @has(a, b) == ((old self).has(a, b) or (a == i and b == j) or (a == j and b == i))
+  }
+
   _ = @partners.get_or_insert(i, Set()).add(j)
   _ = @partners.get_or_insert(j, Set()).add(i)
 }
@@ -72,6 +80,12 @@ pub fn Search.has_reached(self, id: Size) -> Bool { not @waiting.has(id) }
 
 // A chain may only go through `others`, and any strokes that are added later.
 pub fn Search.new(source: Size, others: [Size], known: KnownJoins) -> Search {
+  claim every strokes: List<Stroke>, rules: JoinTable {
+    if known.is_sound(strokes, rules) and source < strokes.size {
+      result.is_sound(source, others, strokes, rules)
+    }
+  }
+
   var search = Search { waiting: Set.of(others) }
   search.reach(source, known)
   search
@@ -85,14 +99,50 @@ pub fn Search.add(edit self, id: Size) {
 
 // Reaches a stroke, and all that known joins lead to from there.
 fn Search.reach(edit self, first: Size, known: KnownJoins) {
+  claim every source: Size, others: List<Size>, strokes: List<Stroke>, rules: JoinTable {
+    if (old self).is_sound(source, others, strokes, rules)
+        and known.is_sound(strokes, rules)
+        and first < strokes.size
+        and are_connected(source, first, strokes, rules) {
+      @is_sound(source, others, strokes, rules)
+    }
+  }
+
   var next = @unexplored.size
   _ = @waiting.swap_remove(first)
   @unexplored.push(first)
   while next < @unexplored.size {
+    invariant every source: Size, others: List<Size>, strokes: List<Stroke>, rules: JoinTable {
+      if (old self).is_sound(source, others, strokes, rules)
+          and known.is_sound(strokes, rules)
+          and first < strokes.size
+          and are_connected(source, first, strokes, rules) {
+        @is_sound(source, others, strokes, rules)
+      }
+    }
+
     from = @unexplored[next]
     next += 1
     partners = known.partners.get(from) else continue
     for id in partners.intersection(@waiting) {
+      invariant every source: Size, others: List<Size>, strokes: List<Stroke>, rules: JoinTable {
+        if (old self).is_sound(source, others, strokes, rules)
+            and known.is_sound(strokes, rules)
+            and first < strokes.size
+            and are_connected(source, first, strokes, rules) {
+          @is_sound(source, others, strokes, rules) and are_connected(source, from, strokes, rules)
+        }
+      }
+
+      prove every strokes: List<Stroke>, rules: JoinTable, source: Size {
+        if known.is_sound(strokes, rules) and are_connected(source, from, strokes, rules) {
+          id < strokes.size and are_connected(source, id, strokes, rules)
+        }
+      } by {
+        prove known.has(from, id)
+        chain_goes_on(from, id, strokes, rules)
+      }
+
       _ = @waiting.swap_remove(id)
       @unexplored.push(id)
     }
@@ -107,8 +157,26 @@ fn Search.explore(
   strokes: [Stroke],
   rules: JoinTable,
 ) {
+  proved require known.is_sound(strokes, rules)
+  claim known.is_sound(strokes, rules)
+  claim every source: Size, others: List<Size> {
+    if (old self).is_sound(source, others, strokes, rules)
+        and are_connected(source, from, strokes, rules) {
+      @is_sound(source, others, strokes, rules)
+    }
+  }
+
   for id in @waiting.keys() {
+    invariant known.is_sound(strokes, rules)
+    invariant every source: Size, others: List<Size> {
+      if (old self).is_sound(source, others, strokes, rules)
+          and are_connected(source, from, strokes, rules) {
+        @is_sound(source, others, strokes, rules)
+      }
+    }
+
     if joins(strokes[from], strokes[id], rules) and @waiting.has(id) {
+      proof chain_goes_on(from, id, strokes, rules)
       known.add(from, id)
       @reach(id, known)
     }
@@ -126,19 +194,34 @@ pub fn Search.reaches(
   strokes: [Stroke],
   rules: JoinTable,
 ) -> Bool {
+  proved require known.is_sound(strokes, rules)
+  claim known.is_sound(strokes, rules)
   claim if result { @has_reached(target) }
+  claim every source: Size, others: List<Size> {
+    if (old self).is_sound(source, others, strokes, rules) {
+      @is_sound(source, others, strokes, rules)
+    }
+  }
 
   if @has_reached(target) { return true }
   if @unexplored.is_empty() or @cut_off.has(target) { return false }
 
   var back = Search(target, @waiting.keys(), known)
   while not @has_reached(target) {
+    invariant known.is_sound(strokes, rules)
+    invariant every source: Size, others: List<Size> {
+      if (old self).is_sound(source, others, strokes, rules) {
+        @is_sound(source, others, strokes, rules)
+      }
+    }
+
     far = back.unexplored.pop() else {
       @cut_off.add_all(@waiting.difference(back.waiting))
       return false
     }
 
     if @unexplored.last_where(id => joins(strokes[id], strokes[far], rules)) is some(from) {
+      proof chain_goes_on(from, far, strokes, rules)
       known.add(from, far)
       @reach(far, known)
     } else {

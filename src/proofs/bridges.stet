@@ -5,6 +5,7 @@ part of bridges
 spec fn Builder.is_sound(self, rules: JoinTable) -> Bool {
   @strokes == @drawing + @made.map(bridge => bridge.stroke)
     and @tree.is_of(segments_in(@strokes))
+    and @known.is_sound(@strokes, rules)
     and are_clear_from(@drawing.size, @strokes, rules)
     and (every bridge in @made { bridge.spans_a_gap(@drawing, rules, @reach) })
     and every each in @blocked {
