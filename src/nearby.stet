@@ -41,6 +41,17 @@ pub spec fn KnownJoins.is_sound(self, strokes: [Stroke], rules: JoinTable) -> Bo
   }
 }
 
+// Whatever the known joins lead to from `id` is connected to `source`.
+spec fn KnownJoins.can_follow(
+  self,
+  id: Size,
+  source: Size,
+  strokes: [Stroke],
+  rules: JoinTable,
+) -> Bool {
+  @is_sound(strokes, rules) and id < strokes.size and are_connected(source, id, strokes, rules)
+}
+
 pub fn KnownJoins.new() -> KnownJoins { KnownJoins {} }
 
 fn KnownJoins.add(edit self, i: Size, j: Size) {
@@ -101,9 +112,7 @@ pub fn Search.add(edit self, id: Size) {
 fn Search.reach(edit self, first: Size, known: KnownJoins) {
   claim every source: Size, others: List<Size>, strokes: List<Stroke>, rules: JoinTable {
     if (old self).is_sound(source, others, strokes, rules)
-        and known.is_sound(strokes, rules)
-        and first < strokes.size
-        and are_connected(source, first, strokes, rules) {
+        and known.can_follow(first, source, strokes, rules) {
       @is_sound(source, others, strokes, rules)
     }
   }
@@ -114,9 +123,7 @@ fn Search.reach(edit self, first: Size, known: KnownJoins) {
   while next < @unexplored.size {
     invariant every source: Size, others: List<Size>, strokes: List<Stroke>, rules: JoinTable {
       if (old self).is_sound(source, others, strokes, rules)
-          and known.is_sound(strokes, rules)
-          and first < strokes.size
-          and are_connected(source, first, strokes, rules) {
+          and known.can_follow(first, source, strokes, rules) {
         @is_sound(source, others, strokes, rules)
       }
     }
@@ -127,9 +134,7 @@ fn Search.reach(edit self, first: Size, known: KnownJoins) {
     for id in partners.intersection(@waiting) {
       invariant every source: Size, others: List<Size>, strokes: List<Stroke>, rules: JoinTable {
         if (old self).is_sound(source, others, strokes, rules)
-            and known.is_sound(strokes, rules)
-            and first < strokes.size
-            and are_connected(source, first, strokes, rules) {
+            and known.can_follow(first, source, strokes, rules) {
           @is_sound(source, others, strokes, rules) and are_connected(source, from, strokes, rules)
         }
       }
@@ -220,6 +225,7 @@ pub fn Search.reaches(
       return false
     }
 
+    // A stroke that's been explored joins none that's waiting.
     if @unexplored.last_where(id => joins(strokes[id], strokes[far], rules)) is some(from) {
       proof chain_goes_on(from, far, strokes, rules)
       known.add(from, far)
