@@ -4,6 +4,8 @@
 
 - **Is a line of just `""` blank?** A line whose only cell is quoted, and is empty or all spaces, is
   skipped as blank, since it holds nothing that could be lost. The owner could have it refused.
+- **Should rule 15 cover drawings where most bridges are blocked?** It's taken not to, since their
+  `blocked` list alone grows with the square. README.md gives their times.
 
 ## Rules that always hold
 

@@ -107,11 +107,24 @@ the totals. Three more lists follow `forbidden`:
 
 The totals gain, for example, `, 1 bridge, 1 blocked, 3 parts`.
 
-With a small D, 100,000 short segments take 1 to 5 seconds. Each end is compared with every segment
+With a small D, 100,000 short segments take 1 to 3 seconds. Each end is compared with every segment
 whose upright bounding box is within D of it, so time grows with the square of the segments when
-most are. 5,000 that share one end take about 8 seconds, and 10,000 long diagonal ones side by side
-take about 20. 1,000 long diagonals across 100,000 short segments take about 30, and so does a D
-that spans a whole plan of 3,000.
+most are.
+
+| Drawing | D | Seconds |
+|-|-|-|
+| 800, 1,600 and 3,200 loose segments | spans them all | 0.5, 1.7 and 7 |
+| A connected plan of 3,000 | spans it all | 3 |
+| 1,000 and 2,000 spokes that stop short of their hub | spans the hub | 0.5 and 1.8 |
+| 2,000 and 4,000 that share one end, with a blocked gap beside it | 1 | 1.1 and 4 |
+| 5,000 that share one end | 1 | 4 |
+| 10,000 long diagonals side by side | 10 | 16 |
+| 1,000 long diagonals across 100,000 short segments | 5 | 23 |
+
+Each bridge that's tried is also compared with every segment whose bounding box touches its own, so
+**very many blocked bridges take longer.** With road and rail by turns, those 10,000 diagonals have
+100,000 blocked, and take about 100 seconds. If a rail divides the 800 loose segments in two, they
+have 640,000 blocked and take 9 seconds, which is six times as long as 400 do.
 
 ## Dropping specks
 
@@ -211,7 +224,9 @@ Only tested:
 - That the `pieces` which are written are just those of the kept segments, and that `dropped` and
   the totals agree with them.
 - That the command passes D and L to the proved code, and prints what that returns.
-- Reading the CSV, reducing fractions, writing the JSON and the exit codes.
+- Reading the CSV, including that each line is read as one segment or pair, or is refused.
+- Reducing fractions, writing the JSON and the exit codes.
+- How the time to bridge grows, which test/speed.py measures.
 
 The whole network, in its order, is compared with a model that tries every pair. test/large.py does
 the same for the built program's meetings and junctions, on thousands of segments, and on Ts,
