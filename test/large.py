@@ -290,7 +290,7 @@ def expected_parts(count, junctions):
 
 
 def check_bridges(drawing, reach):
-    """Checks the three lists that --bridge adds, and rules 7 to 10 of NOTES.md."""
+    """Checks the three lists that --bridge adds, and rules 6 to 8 of NOTES.md."""
     network = json.loads(run(drawing, reach=reach).stdout)
     made, blocked, segments = expected_bridges(drawing, reach)
     assert len(made) > 20 and len(blocked) > 20, "the drawing has too few gaps to show much"
