@@ -104,14 +104,15 @@ fn Builder.take_turn(edit self, source: Size, end: GridPoint, rules: JoinTable) 
   claim @is_sound(rules), @follows(old self, rules), @has_had_turn(source, end, rules)
 
   others = @others_near(source, end)
-  var search = Search(source, others, @known)
-  targets = @targets_among(others.filter(id => not search.has_reached(id)), source, end, rules)
+  var search = Search(source, others, @known, @strokes, rules)
+  targets = @targets_among(others.filter(id => not search.has_found(id)), source, end, rules)
   for done, target in targets {
     invariant @is_sound(rules), @follows(old self, rules)
-    invariant search.is_sound(source, others, @strokes, rules)
+    invariant search.is_sound(@known, @strokes, rules)
     invariant every id in targets[..done] { @has_settled(source, id, rules) }
 
-    if search.reaches(target, edit @known, @strokes, rules) { continue }
+    search.look_for(target, edit @known, @strokes, rules)
+    if search.has_found(target) { continue }
 
     stroke = stroke_between(@strokes[source], end, @strokes[target], rules)
     bridge = Bridge { stroke, source, target }
@@ -119,7 +120,7 @@ fn Builder.take_turn(edit self, source: Size, end: GridPoint, rules: JoinTable) 
     by = @obstacles_to(stroke, rules)
     if by.is_empty() {
       proof bridge_connects(bridge, self, rules)
-      search.add(@make(bridge))
+      search.add_connected(@make(bridge))
     } else {
       @blocked.push(Blocked { bridge, by })
     }
