@@ -6,7 +6,7 @@ import io
 import system
 import ./bridges
 import ./input
-import ./network
+import ./outcome
 import ./report
 import ./specks
 
@@ -42,23 +42,13 @@ fn load<T: Owned>(path: Path?, parse: fn(Str) -> T fails input.Problem) -> T {
 
 fn run(options: Options) {
   rules = load(options.joins.path(), input.read_joins)
-  strokes = load(options.drawing.path(), input.read_drawing)
-  if options.bridge is some(reach) {
-    var bridged = bridges.build(strokes, rules, reach)
-    sifted = specks.sift(strokes, bridged.network, options.drop_specks)
-    bridged.parts = sifted.parts_left(bridged.parts)
-    io.with_stdout(add => report.write_bridged(bridged, sifted, add)) catch e { fail incomplete(e) }
-    io.print_error(report.bridged_summary(bridged, sifted))
-  } else {
-    built = network.build(strokes, rules)
-    sifted = specks.sift(strokes, built, options.drop_specks)
-    io.with_stdout(add => report.write(strokes, built, sifted, add)) catch e { fail incomplete(e) }
-    io.print_error(report.summary(built, sifted))
+  drawing = load(options.drawing.path(), input.read_drawing)
+  found = outcome.build(drawing, rules, options.bridge, options.drop_specks)
+  io.with_stdout(add => report.write(found, add)) catch e {
+    fail Failure { exit_code: 3, message: "the output is incomplete: {e}" }
   }
-}
 
-fn incomplete(cause: io.Error) -> Failure {
-  Failure { exit_code: 3, message: "the output is incomplete: {cause}" }
+  io.print_error(report.summary(found))
 }
 
 fn main() -> u8 {

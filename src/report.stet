@@ -1,13 +1,13 @@
-// Writes a network as one JSON object, with each record on a line of its own.
+// Writes a run's outcome as one JSON object, with each record on a line of its own, and totals it.
 //
 // Segments and junctions are numbered from 1. A coordinate is a string, such as "-7/2" or "3",
 // since a JSON number can't hold a fraction, and many readers would round a large one.
 import json { Json }
-import ./bridges { Bridge, Bridged }
+import ./bridges { Bridge }
 import ./chain { Piece }
 import ./meetings { Meeting }
-import ./network { Network, Stroke }
-import ./specks { Sifted }
+import ./network { Junction, Stroke }
+import ./outcome { Outcome }
 
 type Coordinates = (Text, Text)
 
@@ -45,91 +45,71 @@ data PartRecord is Json { segments: List<Int> }
 
 data DroppedRecord is Json { segment: Int, layer: Text, from: Coordinates, to: Coordinates }
 
-pub fn write<E>(strokes: [Stroke], built: Network, sifted: Sifted, add: fn([u8]) fails E) {
-  write_network(strokes, built, sifted.kept, add)
-  write_dropped(strokes, sifted, add)
-  add("\n]}\n")
-}
+pub fn write<E>(found: Outcome, add: fn([u8]) fails E) {
+  (strokes, built) = (found.strokes, found.network)
+  add("\{")
 
-pub fn write_bridged<E>(bridged: Bridged, sifted: Sifted, add: fn([u8]) fails E) {
-  write_network(bridged.strokes, bridged.network, sifted.kept, add)
-
-  add("\n],\"bridges\":[")
-  drawn_count = bridged.strokes.size - bridged.made.size
-  for index, bridge in bridged.made {
-    record = BridgeRecord { ..bridge_record(bridge), segment: drawn_count + index + 1 }
-    add(line_for(index, json.encode(record)))
-  }
-
-  add("\n],\"blocked\":[")
-  for index, each in bridged.blocked {
-    record = BridgeRecord { ..bridge_record(each.bridge), by: numbered(each.by) }
-    add(line_for(index, json.encode(record)))
-  }
-
-  add("\n],\"parts\":[")
-  for index, members in bridged.parts {
-    add(line_for(index, json.encode(PartRecord { segments: numbered(members) })))
-  }
-
-  write_dropped(bridged.strokes, sifted, add)
-  add("\n]}\n")
-}
-
-// Leaves the last list open.
-fn write_network<E>(strokes: [Stroke], built: Network, kept: [Size], add: fn([u8]) fails E) {
-  add("\{\"pieces\":[")
-  var written = 0
-  for index in kept {
-    for piece in built.chains[index].pieces() {
-      add(line_for(written, json.encode(piece_record(index, strokes[index].layer, piece))))
-      written += 1
+  // There may be millions of pieces, so only one segment's are made at a time.
+  write_list("pieces", add, add_record => {
+    for id in found.sifted.kept {
+      for piece in built.chains[id].pieces() {
+        add_record(json.encode(piece_record(id, strokes[id].layer, piece)))
+      }
     }
+  })
+
+  write_next_list("junctions", built.junctions, add, junction_record)
+  write_next_list("meetings", built.meetings, add, (_, meeting) => meeting_record(meeting))
+  write_next_list("forbidden", built.forbidden, add, (_, each) => {
+    MeetingRecord { ..meeting_record(built.meetings[each.meeting]), layers: each.layers }
+  })
+
+  if found.bridging is some(bridging) {
+    drawn_count = strokes.size - bridging.made.size
+    write_next_list("bridges", bridging.made, add, (index, bridge) => {
+      BridgeRecord { ..bridge_record(bridge), segment: drawn_count + index + 1 }
+    })
+
+    write_next_list("blocked", bridging.blocked, add, (_, each) => {
+      BridgeRecord { ..bridge_record(each.bridge), by: numbered(each.by) }
+    })
+
+    write_next_list("parts", bridging.parts_left, add, (_, members) => {
+      PartRecord { segments: numbered(members) }
+    })
   }
 
-  add("\n],\"junctions\":[")
-  for index, junction in built.junctions {
-    record = JunctionRecord {
-      id: index + 1,
-      at: junction.at.coordinates(),
-      segments: numbered(junction.segments),
-    }
-
-    add(line_for(index, json.encode(record)))
+  if found.sifted.dropped is some(dropped) {
+    write_next_list("dropped", dropped, add, (_, id) => dropped_record(id, strokes[id]))
   }
 
-  add("\n],\"meetings\":[")
-  for index, meeting in built.meetings {
-    add(line_for(index, json.encode(meeting_record(meeting))))
-  }
-
-  add("\n],\"forbidden\":[")
-  for index, each in built.forbidden {
-    record = MeetingRecord { ..meeting_record(built.meetings[each.meeting]), layers: each.layers }
-    add(line_for(index, json.encode(record)))
-  }
+  add("}\n")
 }
 
-// Leaves the last list open. It adds none if specks weren't looked for.
-fn write_dropped<E>(strokes: [Stroke], sifted: Sifted, add: fn([u8]) fails E) {
-  dropped = sifted.dropped else return
-  add("\n],\"dropped\":[")
-  for index, id in dropped {
-    stroke = strokes[id]
-    record = DroppedRecord {
-      segment: id + 1,
-      layer: stroke.layer,
-      from: stroke.segment.start.point().coordinates(),
-      to: stroke.segment.end.point().coordinates(),
-    }
+// Writes a whole list, from its name to its closing bracket. `add_records` supplies their JSON.
+fn write_list<E>(name: Str, add: fn([u8]) fails E, add_records: fn(fn(Str) fails E) fails E) {
+  add("\"{name}\":[")
+  var is_first = true
+  add_records(record => {
+    add(if is_first { "\n" } else { ",\n" })
+    add(record)
+    is_first = false
+  })
 
-    add(line_for(index, json.encode(record)))
-  }
+  add("\n]")
 }
 
-// The record at `index` in a list, after the comma that ends the one before it.
-fn line_for(index: Int, record: Str) -> Text {
-  if index == 0 { "\n{record}" } else { ",\n{record}" }
+// Writes a comma, and then a list that has a record for each item.
+fn write_next_list<T, R: Json, E>(
+  name: Str,
+  items: [T],
+  add: fn([u8]) fails E,
+  record_of: fn(Size, T) -> R,
+) {
+  add(",")
+  write_list(name, add, add_record => {
+    for index, item in items { add_record(json.encode(record_of(index, item))) }
+  })
 }
 
 fn numbered(indexes: [Size]) -> List<Int> { indexes.map(index => index + 1) }
@@ -142,6 +122,14 @@ fn piece_record(segment: Size, layer: Str, piece: Piece) -> PieceRecord {
     to: piece.to.at.coordinates(),
     from_junction: piece.from.junction.map(id => id + 1),
     to_junction: piece.to.junction.map(id => id + 1),
+  }
+}
+
+fn junction_record(index: Size, junction: Junction) -> JunctionRecord {
+  JunctionRecord {
+    id: index + 1,
+    at: junction.at.coordinates(),
+    segments: numbered(junction.segments),
   }
 }
 
@@ -167,30 +155,32 @@ fn bridge_record(bridge: Bridge) -> BridgeRecord {
   }
 }
 
-pub fn summary(built: Network, sifted: Sifted) -> Text {
-  network_totals(built, sifted.kept) + dropped_total(sifted)
+fn dropped_record(segment: Size, stroke: Stroke) -> DroppedRecord {
+  DroppedRecord {
+    segment: segment + 1,
+    layer: stroke.layer,
+    from: stroke.segment.start.point().coordinates(),
+    to: stroke.segment.end.point().coordinates(),
+  }
 }
 
-fn network_totals(built: Network, kept: [Size]) -> Text {
-  pieces = kept.sum(index => built.chains[index].cuts.size + 1)
-  [
+pub fn summary(found: Outcome) -> Text {
+  (kept, built) = (found.sifted.kept, found.network)
+  pieces = kept.sum(id => built.chains[id].cuts.size + 1)
+  var totals: List<Text> = [
     kept.size.with_noun("segment", "segments"),
     pieces.with_noun("piece", "pieces"),
     built.junctions.size.with_noun("junction", "junctions"),
     built.meetings.size.with_noun("meeting", "meetings"),
     "{built.forbidden.size.with_commas()} forbidden",
-  ].join(", ")
-}
+  ]
 
-pub fn bridged_summary(bridged: Bridged, sifted: Sifted) -> Text {
-  [
-    network_totals(bridged.network, sifted.kept),
-    bridged.made.size.with_noun("bridge", "bridges"),
-    "{bridged.blocked.size.with_commas()} blocked",
-    bridged.parts.size.with_noun("part", "parts"),
-  ].join(", ") + dropped_total(sifted)
-}
+  if found.bridging is some(bridging) {
+    totals.push(bridging.made.size.with_noun("bridge", "bridges"))
+    totals.push("{bridging.blocked.size.with_commas()} blocked")
+    totals.push(bridging.parts_left.size.with_noun("part", "parts"))
+  }
 
-fn dropped_total(sifted: Sifted) -> Text {
-  if sifted.dropped is some(dropped) { ", {dropped.size.with_commas()} dropped" } else { "" }
+  if found.sifted.dropped is some(dropped) { totals.push("{dropped.size.with_commas()} dropped") }
+  totals.join(", ")
 }
