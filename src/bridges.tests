@@ -1,10 +1,7 @@
 import random
-import ./helpers { segment, table_of }
+import ./helpers { stroke, table_of }
 import ./model
-
-fn stroke(layer: Str, x1: Int, y1: Int, x2: Int, y2: Int) -> Stroke {
-  Stroke { segment: segment(x1, y1, x2, y2), layer }
-}
+import ./sketches { Pairs, Sketch, lines_of, names_of, strokes_of }
 
 fn Bridge.label(self) -> Text {
   (from, to) = (@stroke.segment.start, @stroke.segment.end)
@@ -18,7 +15,7 @@ fn Bridged.labels(self) -> List<Text> {
 }
 
 // Paths and drives each join roads and each other, but not themselves.
-fn town(reach: Reach, drawing: [Stroke]) -> List<Text> {
+fn bridges_within(reach: Reach, drawing: [Stroke]) -> List<Text> {
   rules = table_of([
     ("road", "road"),
     ("rail", "rail"),
@@ -32,12 +29,12 @@ fn town(reach: Reach, drawing: [Stroke]) -> List<Text> {
 
 test "a gap of exactly the reach is bridged, and just once" {
   drawing = [stroke("road", -20, 0, 0, 0), stroke("road", 3, 4, 20, 4)]
-  expect town(5, drawing) == ["road (0 0) to (3 4) 0-1"]
-  expect town(each(0, 4), drawing).is_empty()
+  expect bridges_within(5, drawing) == ["road (0 0) to (3 4) 0-1"]
+  expect bridges_within(each(0, 4), drawing).is_empty()
 }
 
 test "the nearest target is first, and its bridge can connect a further one" {
-  expect town(3, [
+  expect bridges_within(3, [
     stroke("road", 0, -20, 0, 0),
     stroke("road", 0, 3, 20, 3),
     stroke("road", -20, 2, 0, 2),
@@ -47,25 +44,26 @@ test "the nearest target is first, and its bridge can connect a further one" {
 
 test "segments that are only connected far from the gap are bridged" {
   (first, last) = (stroke("road", 0, 0, 20, 0), stroke("road", 20, 9, 0, 2))
-  expect town(2, [first, stroke("road", 20, 0, 20, 9), last]) == ["road (0 0) to (0 2) 0-2"]
+  expect bridges_within(2, [first, stroke("road", 20, 0, 20, 9), last])
+    == ["road (0 0) to (0 2) 0-2"]
 }
 
 test "segments that meet each other aren't bridged, however far from the gap they do" {
-  expect town(2, [stroke("road", 0, 0, 90, 0), stroke("road", 90, 0, 0, 2)]).is_empty()
+  expect bridges_within(2, [stroke("road", 0, 0, 90, 0), stroke("road", 90, 0, 0, 2)]).is_empty()
 }
 
 test "a bridge takes the target's layer if the end's doesn't join itself" {
-  expect town(1, [stroke("path", 0, 9, 0, 1), stroke("road", -9, 0, 9, 0)])
+  expect bridges_within(1, [stroke("path", 0, 9, 0, 1), stroke("road", -9, 0, 9, 0)])
     == ["road (0 1) to (0 0) 0-1"]
 }
 
 test "between layers that don't join themselves, the target is in the way" {
-  expect town(1, [stroke("path", -9, 0, 0, 0), stroke("drive", 1, 0, 9, 0)])
+  expect bridges_within(1, [stroke("path", -9, 0, 0, 0), stroke("drive", 1, 0, 9, 0)])
     == ["drive (0 0) to (1 0) 0-1 blocked by [1]", "path (1 0) to (0 0) 1-0 blocked by [0]"]
 }
 
 test "an earlier bridge can be in the way" {
-  expect town(2, [
+  expect bridges_within(2, [
     stroke("rail", 0, -9, 0, -1),
     stroke("rail", 0, 1, 0, 9),
     stroke("road", -9, 0, -1, 0),
@@ -79,7 +77,7 @@ test "an earlier bridge can be in the way" {
 }
 
 test "what a bridge would poke into is in the way, even if it's out of reach" {
-  expect town(1, [
+  expect bridges_within(1, [
     stroke("road", -9, -9, 0, 0),
     stroke("road", -9, 10, 10, -9),
     stroke("rail", 1, 1, 9, 9),
@@ -94,36 +92,21 @@ test "the largest reach spans half of the 64-bit range" {
     stroke("road", high, low, high, low + 1),
   ]
 
-  expect town(high, drawing) == ["road (0 {low}) to ({high} {low}) 1-2"]
+  expect bridges_within(high, drawing) == ["road (0 {low}) to ({high} {low}) 1-2"]
 }
 
 fn expect_model(lines: List<model.Line>, allowed: List<(Text, Text)>, reach: Reach) {
-  drawing = lines.map(l => stroke(l.layer, l.x1, l.y1, l.x2, l.y2))
-  bridged = build(drawing, table_of(allowed), reach)
+  bridged = build(strokes_of(lines), table_of(allowed), reach)
   expect bridged.labels() + bridged.parts.map(members => "part {members}")
     == model.bridging_of(lines, allowed, reach)
 }
 
 // A small grid makes ties, and bridges that get in each other's way, common.
-type Small = Int where -4 <= it <= 4
-type Layer = road | rail | path
-data Drawn { from: (Small, Small), to: (Small, Small), layer: Layer } where from != to
+type SmallSketch = Sketch<4, 10>
+type SmallReach = Int where 0 <= it <= 12  // A reach of 12 spans the grid.
 
-// The model is very slow, so these are bounded. A reach of 12 spans the grid.
-type Sketch = List<Drawn> where it.size <= 10
-type Pairs = List<(Layer, Layer)> where it.size <= 9
-type SmallReach = Int where 0 <= it <= 12
-
-test "matches the model on a small grid" (drawn: Sketch, allowed: Pairs, reach: SmallReach) {
-  lines = drawn.map(d => model.Line {
-    x1: d.from.0,
-    y1: d.from.1,
-    x2: d.to.0,
-    y2: d.to.1,
-    layer: d.layer.name,
-  })
-
-  expect_model(lines, allowed.map(((a, b)) => ("{a}", "{b}")), reach)
+test "matches the model on a small grid" (drawn: SmallSketch, allowed: Pairs, reach: SmallReach) {
+  expect_model(lines_of(drawn), names_of(allowed), reach)
 }
 
 test "matches the model on scattered drawings" {

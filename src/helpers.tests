@@ -2,9 +2,14 @@ import ./chain { Node, Piece }
 import ./geometry { GridPoint, Point, Segment }
 import ./joins { JoinTable }
 import ./meetings { Meeting }
+import ./network { Stroke }
 
 pub fn segment(x1: Int, y1: Int, x2: Int, y2: Int) -> Segment {
   Segment { start: GridPoint { x: x1, y: y1 }, end: GridPoint { x: x2, y: y2 } }
+}
+
+pub fn stroke(layer: Str, x1: Int, y1: Int, x2: Int, y2: Int) -> Stroke {
+  Stroke { segment: segment(x1, y1, x2, y2), layer }
 }
 
 pub fn point_text(point: Point) -> Text {

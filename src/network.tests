@@ -1,14 +1,12 @@
 import random
 import ./chain { Node }
-import ./helpers { meeting_text, piece_text, point_text, segment, table_of }
+import ./helpers { meeting_text, piece_text, point_text, stroke, table_of }
 import ./model
+import ./sketches { Pairs, Sketch, lines_of, names_of, strokes_of }
 import ./whole { Whole, fraction_text }
 
-fn stroke(layer: Str, x1: Int, y1: Int, x2: Int, y2: Int) -> Stroke {
-  Stroke { segment: segment(x1, y1, x2, y2), layer }
-}
-
-fn town(strokes: [Stroke]) -> Network {
+// Paths join roads, but not each other.
+fn network_of(strokes: [Stroke]) -> Network {
   build(strokes, table_of([("road", "road"), ("road", "path"), ("rail", "rail")]))
 }
 
@@ -26,7 +24,7 @@ fn Network.forbidden_texts(self) -> List<Text> {
 }
 
 test "layers that may join are split where they cross" {
-  network = town([stroke("road", 0, 0, 3, 0), stroke("path", 2, 1, 1, -1)])
+  network = network_of([stroke("road", 0, 0, 3, 0), stroke("path", 2, 1, 1, -1)])
   expect network.pieces_of(0) == ["(0 0) to (3/2 0)#0", "(3/2 0)#0 to (3 0)"]
   expect network.pieces_of(1) == ["(2 1) to (3/2 0)#0", "(3/2 0)#0 to (1 -1)"]
   expect network.junction_texts() == ["(3/2 0) [0, 1]"]
@@ -34,14 +32,14 @@ test "layers that may join are split where they cross" {
 }
 
 test "layers that may not join stay whole, and are reported" {
-  network = town([stroke("road", 0, 0, 4, 0), stroke("rail", 2, 0, 2, 5)])
+  network = network_of([stroke("road", 0, 0, 4, 0), stroke("rail", 2, 0, 2, 5)])
   expect network.pieces_of(0) == ["(0 0) to (4 0)"]
   expect network.junctions.is_empty()
   expect network.forbidden_texts() == ["t (2 0) [0, 1] rail/road"]
 }
 
 test "two networks can each have a junction at one point" {
-  network = town([
+  network = network_of([
     stroke("road", -1, 0, 1, 0),
     stroke("rail", -1, -1, 1, 1),
     stroke("road", 0, 0, 0, 1),
@@ -52,16 +50,22 @@ test "two networks can each have a junction at one point" {
 }
 
 test "an overlap is split at its ends, and not where a stranger crosses it" {
-  network =
-    town([stroke("road", 0, 0, 4, 0), stroke("road", 6, 0, 2, 0), stroke("rail", 3, -1, 3, 1)])
+  network = network_of([
+    stroke("road", 0, 0, 4, 0),
+    stroke("road", 6, 0, 2, 0),
+    stroke("rail", 3, -1, 3, 1),
+  ])
   expect network.pieces_of(0) == ["(0 0) to (2 0)#0", "(2 0)#0 to (4 0)#1"]
   expect network.pieces_of(1) == ["(6 0) to (4 0)#1", "(4 0)#1 to (2 0)#0"]
   expect network.forbidden_texts() == ["crossing (3 0) [0, 1, 2] rail/road"]
 }
 
 test "two paths share a road's junction, and are still reported" {
-  network =
-    town([stroke("path", -1, 0, 1, 0), stroke("path", 0, -1, 0, 1), stroke("road", 0, 0, 5, 5)])
+  network = network_of([
+    stroke("path", -1, 0, 1, 0),
+    stroke("path", 0, -1, 0, 1),
+    stroke("road", 0, 0, 5, 5),
+  ])
   expect network.junction_texts() == ["(0 0) [0, 1, 2]"]
   expect network.forbidden_texts() == ["crossing (0 0) [0, 1, 2] path/path"]
 }
@@ -95,39 +99,15 @@ fn Network.node_fact(self, node: Node, show: fn(Point) -> Text) -> Text {
   "{show(node.at)}{junction.segments}"
 }
 
-fn strokes_of(lines: [model.Line], place: fn(Int) -> Int) -> List<Stroke> {
-  lines.map(l => stroke(l.layer, place(l.x1), place(l.y1), place(l.x2), place(l.y2)))
-}
-
 fn expect_model(lines: List<model.Line>, allowed: List<(Text, Text)>) {
-  network = build(strokes_of(lines, n => n), table_of(allowed))
+  network = build(strokes_of(lines), table_of(allowed))
   expect network.facts(point_text) == model.facts_of(lines, allowed)
 }
 
 // A tiny grid makes verticals, overlaps and many segments through one point common.
-type Small = Int where -2 <= it <= 2
-type Layer = road | rail | path
-data Drawn { from: (Small, Small), to: (Small, Small), layer: Layer } where from != to
+type TinySketch = Sketch<2, 16>
 
-// The model is very slow, so these are bounded. Nine pairs can make any table of three layers.
-type Sketch = List<Drawn> where it.size <= 16
-type Pairs = List<(Layer, Layer)> where it.size <= 9
-
-fn lines_of(drawn: [Drawn]) -> List<model.Line> {
-  drawn.map(d => model.Line {
-    x1: d.from.0,
-    y1: d.from.1,
-    x2: d.to.0,
-    y2: d.to.1,
-    layer: d.layer.name,
-  })
-}
-
-fn names_of(allowed: [(Layer, Layer)]) -> List<(Text, Text)> {
-  allowed.map(((a, b)) => ("{a}", "{b}"))
-}
-
-test "matches the model on a tiny grid" (drawn: Sketch, allowed: Pairs) {
+test "matches the model on a tiny grid" (drawn: TinySketch, allowed: Pairs) {
   expect_model(lines_of(drawn), names_of(allowed))
 }
 
@@ -147,6 +127,12 @@ test "matches the model on crowded drawings" {
 // This takes the tiny grid from Int.min_value() + 1 to within 2 of Int.max_value().
 const zoom = Int.max_value() / 2
 
+fn enlarged(n: Int) -> Int { n * zoom - 1 }
+
+fn enlarged_stroke(line: model.Line) -> Stroke {
+  stroke(line.layer, enlarged(line.x1), enlarged(line.y1), enlarged(line.x2), enlarged(line.y2))
+}
+
 // Writes where a point of the miniature is once it has been enlarged.
 fn enlarged_text(point: Point) -> Text {
   texts =
@@ -155,11 +141,11 @@ fn enlarged_text(point: Point) -> Text {
 }
 
 test "a drawing that fills the 64-bit range has its miniature's network, enlarged" (
-  drawn: Sketch,
+  drawn: TinySketch,
   allowed: Pairs,
 ) {
   rules = table_of(names_of(allowed))
-  huge = build(strokes_of(lines_of(drawn), n => n * zoom - 1), rules)
-  small = build(strokes_of(lines_of(drawn), n => n), rules)
+  huge = build(lines_of(drawn).map(enlarged_stroke), rules)
+  small = build(strokes_of(lines_of(drawn)), rules)
   expect huge.facts(point_text) == small.facts(enlarged_text)
 }
