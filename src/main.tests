@@ -3,11 +3,28 @@ import json
 import server/scenarios { CommandResult, run_command, start_command }
 
 const header = "x1,y1,x2,y2,layer\n"
-const joins = "layer,joins\nroad,road\nroad,path\n"
 const cross = "x1,y1,x2,y2,layer\n0,0,3,0,road\n2,1,1,-1,path\n"
 
+// The tables that most tests use.
+const roads = "layer,joins\nroad,road"
+const roads_and_rails = "layer,joins\nroad,road\nrail,rail"
+const roads_and_paths = "layer,joins\nroad,road\nroad,path\n"
+const town = "layer,joins\nroad,road\nroad,path\nrail,rail\n"
+
+// The machine starts with a drawing in the file "cross", and a table in "joins".
 fn with_tool(scene: fn()) {
-  scenarios.run(main, autostart: false, files: [("joins", joins), ("cross", cross)], scene)
+  scenarios.run(
+    main,
+    autostart: false,
+    files: [("joins", roads_and_paths), ("cross", cross)],
+    scene,
+  )
+}
+
+// Runs the command with the drawing on standard input, and the table in a file named "table".
+fn run_sweep(drawing: Str, joins: Str, options: Str = "") -> CommandResult {
+  scenarios.write_file("table", joins)
+  run_command("- --joins table {options}", input: drawing)
 }
 
 test "a crossing is split at its exact point" with scenarios {
@@ -34,7 +51,7 @@ test "a crossing is split at its exact point" with scenarios {
 
 test "a forbidden overlap is reported, and isn't an error" with scenarios {
   with_tool(() => {
-    expect run_command("- --joins joins", input: "{header}0,0,0,5,road\n0,9,0,2,\"6\"\" pipe\"\n")
+    expect run_sweep("{header}0,0,0,5,road\n0,9,0,2,\"6\"\" pipe\"\n", roads_and_paths)
       == CommandResult {
         stdout: """
           \{"pieces":[
@@ -55,14 +72,14 @@ test "a forbidden overlap is reported, and isn't an error" with scenarios {
 
 test "an empty drawing is an empty network" with scenarios {
   with_tool(() => {
-    output = run_command("- --joins joins", input: header).stdout
+    output = run_sweep(header, roads_and_paths).stdout
     expect json.parse(output).at("pieces").items().count() == 0
   })
 }
 
 test "bad input prints no network, and says where it's wrong" with scenarios {
   with_tool(() => {
-    expect run_command("- --joins joins", input: "{header}1,1,1,1,road\n") == CommandResult {
+    expect run_sweep("{header}1,1,1,1,road\n", roads_and_paths) == CommandResult {
       exit_code: 1,
       stderr: "sweep: standard input: line 2: both ends are the same point\n",
     }
@@ -96,11 +113,6 @@ test "a reader that goes away ends the tool with 141" with scenarios {
   })
 }
 
-fn run_bridged(reach: Str, pairs: Str, rows: Str) -> CommandResult {
-  scenarios.write_file("table", "layer,joins\n{pairs}")
-  run_command("- --joins table --bridge {reach}", input: "{header}{rows}")
-}
-
 test "a gap of exactly D is bridged, and a longer one isn't" with scenarios {
   with_tool(() => {
     rows = """
@@ -108,7 +120,7 @@ test "a gap of exactly D is bridged, and a longer one isn't" with scenarios {
       13,4,20,4,road
       -5,1,-20,1,road
       """
-    expect run_bridged("5", "road,road", rows) == CommandResult {
+    expect run_sweep(header + rows, roads, "--bridge 5") == CommandResult {
       stdout: """
         \{"pieces":[
         \{"segment":1,"layer":"road","from":["0","0"],"to":["10","0"],"to_junction":1},
@@ -142,7 +154,8 @@ test "a bridge's end is rounded away, so it pokes through its target" with scena
       -20,-10,0,0,road
       -9,10,-9,-3,path
       """
-    expect run_bridged("3", "road,road\npath,path\npath,road", rows) == CommandResult {
+    joins = "layer,joins\nroad,road\npath,path\npath,road"
+    expect run_sweep(header + rows, joins, "--bridge 3") == CommandResult {
       stdout: """
         \{"pieces":[
         \{"segment":1,"layer":"road","from":["-20","-10"],"to":["-42/5","-21/5"],"to_junction":2},
@@ -181,7 +194,7 @@ test "an end that isn't loose is bridged, and what's connected nearby isn't" wit
       0,-10,5,-2,road
       5,-2,9,-10,road
       """
-    expect run_bridged("3", "road,road", rows) == CommandResult {
+    expect run_sweep(header + rows, roads, "--bridge 3") == CommandResult {
       stdout: """
         \{"pieces":[
         \{"segment":1,"layer":"road","from":["0","0"],"to":["5","0"],"to_junction":2},
@@ -232,7 +245,8 @@ test "a bridge may take its target's layer, and a blocked one isn't an error" wi
       0,-1,30,-1,fence
       25,-10,25,-2,service
       """
-    expect run_bridged("2", "main,main\nmain,service", rows) == CommandResult {
+    joins = "layer,joins\nmain,main\nmain,service"
+    expect run_sweep(header + rows, joins, "--bridge 2") == CommandResult {
       stdout: """
         \{"pieces":[
         \{"segment":1,"layer":"main","from":["0","0"],"to":["10","0"],"to_junction":1},
@@ -280,7 +294,7 @@ test "one end can have two bridges, with the lowest target first on a tie" with 
       2,0,20,0,road
       0,-2,0,-20,rail
       """
-    expect run_bridged("2", "road,road\nrail,rail", rows) == CommandResult {
+    expect run_sweep(header + rows, roads_and_rails, "--bridge 2") == CommandResult {
       stdout: """
         \{"pieces":[
         \{"segment":1,"layer":"road","from":["0","0"],"to":["-20","0"],"from_junction":1},
@@ -322,7 +336,7 @@ test "--bridge 0 just reports the parts" with scenarios {
       10,0,10,9,road
       11,0,20,0,road
       """
-    expect run_bridged("0", "road,road\nrail,rail", rows) == CommandResult {
+    expect run_sweep(header + rows, roads_and_rails, "--bridge 0") == CommandResult {
       stdout: """
         \{"pieces":[
         \{"segment":1,"layer":"rail","from":["5","20"],"to":["5","10"]},
@@ -358,7 +372,7 @@ test "a bridge is exact on a segment that spans the 64-bit range" with scenarios
       -9223372036854775807,-9223372036854775807,9223372036854775807,9223372036854775807,road
       0,9223372036854775807,0,3,road
       """
-    expect run_bridged("3", "road,road", rows) == CommandResult {
+    expect run_sweep(header + rows, roads, "--bridge 3") == CommandResult {
       stdout: """
         \{"pieces":[
         \{"segment":1,"layer":"road","from":["-9223372036854775807","-9223372036854775807"],"to":["3/2","3/2"],"to_junction":2},
@@ -389,23 +403,19 @@ test "a bridge is exact on a segment that spans the 64-bit range" with scenarios
 test "D has to be a whole number from 0 to the largest of 64 bits" with scenarios {
   with_tool(() => {
     for reach in ["2.5", "-1", "9223372036854775808", "1e3", "0x10", "ten", ""] {
-      refused = run_bridged(reach, "road,road", "0,0,10,0,road")
+      refused = run_sweep("{header}0,0,10,0,road", roads, "--bridge {reach}")
       expect refused.exit_code == 2 and refused.stdout == "" and refused.stderr.contains("bridge")
     }
 
-    expect run_bridged("9223372036854775807", "road,road", "0,0,10,0,road").exit_code == 0
+    expect run_sweep("{header}0,0,10,0,road", roads, "--bridge 9223372036854775807").exit_code == 0
   })
 }
 
 test "an empty drawing has no parts" with scenarios {
   with_tool(() => {
-    expect run_bridged("1", "", "").stderr.ends_with(", 0 bridges, 0 blocked, 0 parts\n")
+    expect run_sweep(header, "layer,joins\n", "--bridge 1").stderr
+      .ends_with(", 0 bridges, 0 blocked, 0 parts\n")
   })
-}
-
-fn run_town(options: Str, rows: Str) -> CommandResult {
-  scenarios.write_file("table", "{joins}rail,rail\n")
-  run_command("- --joins table {options}", input: "{header}{rows}")
 }
 
 test "specks are listed last, and the other segments keep their numbers" with scenarios {
@@ -416,7 +426,7 @@ test "specks are listed last, and the other segments keep their numbers" with sc
       10,0,10,12,road
       15,9,15,7,rail
       """
-    expect run_town("--drop-specks 3", rows) == CommandResult {
+    expect run_sweep(header + rows, town, "--drop-specks 3") == CommandResult {
       stdout: """
         \{"pieces":[
         \{"segment":1,"layer":"road","from":["0","0"],"to":["10","0"],"to_junction":1},
@@ -446,7 +456,7 @@ test "a segment of exactly L is dropped, and a longer one isn't" with scenarios 
       20,0,25,0,path
       30,0,34,4,path
       """
-    expect run_town("--drop-specks 5", rows) == CommandResult {
+    expect run_sweep(header + rows, town, "--drop-specks 5") == CommandResult {
       stdout: """
         \{"pieces":[
         \{"segment":2,"layer":"road","from":["10","0"],"to":["15","1"]},
@@ -476,7 +486,7 @@ test "short segments that join something aren't specks" with scenarios {
       14,5,15,5,road
       15,5,14,5,road
       """
-    expect run_town("--drop-specks 2", rows) == CommandResult {
+    expect run_sweep(header + rows, town, "--drop-specks 2") == CommandResult {
       stdout: """
         \{"pieces":[
         \{"segment":1,"layer":"road","from":["0","0"],"to":["5","0"],"to_junction":2},
@@ -514,7 +524,7 @@ test "the bridges are made and numbered before the specks are dropped" with scen
       0,20,20,20,rail
       12,10,13,10,road
       """
-    expect run_town("--bridge 2 --drop-specks 2", rows) == CommandResult {
+    expect run_sweep(header + rows, town, "--bridge 2 --drop-specks 2") == CommandResult {
       stdout: """
         \{"pieces":[
         \{"segment":1,"layer":"road","from":["0","0"],"to":["5","0"],"to_junction":1},
@@ -550,7 +560,7 @@ test "the dropped list is there even if it's empty" with scenarios {
     rows = """
       0,0,1,0,road
       """
-    expect run_town("--drop-specks 0", rows) == CommandResult {
+    expect run_sweep(header + rows, town, "--drop-specks 0") == CommandResult {
       stdout: """
         \{"pieces":[
         \{"segment":1,"layer":"road","from":["0","0"],"to":["1","0"]}
@@ -572,7 +582,7 @@ test "a drawing of only specks has no parts" with scenarios {
       0,0,1,0,road
       -4,-4,-5,-5,rail
       """
-    expect run_town("--bridge 0 --drop-specks 2", rows) == CommandResult {
+    expect run_sweep(header + rows, town, "--bridge 0 --drop-specks 2") == CommandResult {
       stdout: """
         \{"pieces":[
         ],"junctions":[
@@ -599,7 +609,7 @@ test "the largest L is compared exactly" with scenarios {
       0,5,9223372036854775807,6,road
       -9223372036854775808,-9,9223372036854775807,-9,road
       """
-    expect run_town("--drop-specks 9223372036854775807", rows) == CommandResult {
+    expect run_sweep(header + rows, town, "--drop-specks 9223372036854775807") == CommandResult {
       stdout: """
         \{"pieces":[
         \{"segment":2,"layer":"road","from":["0","5"],"to":["9223372036854775807","6"]},
@@ -620,7 +630,7 @@ test "the largest L is compared exactly" with scenarios {
 test "L has to be a whole number from 0 to the largest of 64 bits" with scenarios {
   with_tool(() => {
     for limit in ["1.5", "-1", "9223372036854775808", "1e3", "0x10", "ten", ""] {
-      refused = run_town("--drop-specks {limit}", "0,0,1,0,road")
+      refused = run_sweep("{header}0,0,1,0,road", town, "--drop-specks {limit}")
       expect refused.exit_code == 2 and refused.stdout == ""
       expect refused.stderr.contains("drop-specks")
     }
@@ -633,7 +643,7 @@ test "a dropped speck's forbidden meeting is still reported" with scenarios {
       0,0,20,0,road
       5,-1,5,1,rail
       """
-    expect run_town("--drop-specks 2", rows) == CommandResult {
+    expect run_sweep(header + rows, town, "--drop-specks 2") == CommandResult {
       stdout: """
         \{"pieces":[
         \{"segment":1,"layer":"road","from":["0","0"],"to":["20","0"]}
@@ -659,7 +669,7 @@ test "a blocked bridge still names the specks that it links or is blocked by" wi
       5,2,5,4,road
       4,1,6,1,rail
       """
-    expect run_town("--bridge 2 --drop-specks 2", rows) == CommandResult {
+    expect run_sweep(header + rows, town, "--bridge 2 --drop-specks 2") == CommandResult {
       stdout: """
         \{"pieces":[
         \{"segment":1,"layer":"road","from":["0","0"],"to":["20","0"]}
@@ -692,7 +702,7 @@ test "ditto marks are refused, and don't swallow the rows between them" with sce
       6,-1,6,1,rail,"
 
       """
-    expect run_command("- --joins joins", input: drawing) == CommandResult {
+    expect run_sweep(drawing, roads_and_paths) == CommandResult {
       exit_code: 1,
       stderr: "sweep: standard input: line 3: a quote isn't closed on its line\n",
     }
@@ -701,8 +711,7 @@ test "ditto marks are refused, and don't swallow the rows between them" with sce
 
 test "a table's cell can't hold a line break" with scenarios {
   with_tool(() => {
-    scenarios.write_file("table", "layer,joins\nroad,road\n\n\",path\n\",rail\n")
-    expect run_command("cross --joins table") == CommandResult {
+    expect run_sweep(cross, "layer,joins\nroad,road\n\n\",path\n\",rail\n") == CommandResult {
       exit_code: 1,
       stderr: "sweep: table: line 4: a quote isn't closed on its line\n",
     }
@@ -711,8 +720,7 @@ test "a table's cell can't hold a line break" with scenarios {
 
 test "quoted cells on one line are read" with scenarios {
   with_tool(() => {
-    pairs = "Note,joins,layer\r\n\"at grade, only\",road,road\r\n,rail,rail\r\n"
-    scenarios.write_file("table", pairs)
+    joins = "Note,joins,layer\r\n\"at grade, only\",road,road\r\n,rail,rail\r\n"
     rows: List<Text> = [
       `x1,y1,x2,y2,layer,remark`,
       `0,0,10,0,"road","new, 6"" kerb"`,
@@ -722,7 +730,7 @@ test "quoted cells on one line are read" with scenarios {
       "",
     ]
 
-    expect run_command("- --joins table", input: rows.join("\r\n")) == CommandResult {
+    expect run_sweep(rows.join("\r\n"), joins) == CommandResult {
       stdout: """
         \{"pieces":[
         \{"segment":1,"layer":"road","from":["0","0"],"to":["2","0"],"to_junction":1},
@@ -752,12 +760,11 @@ test "quoted cells on one line are read" with scenarios {
 
 test "a table that says no is refused, and doesn't allow the join" with scenarios {
   with_tool(() => {
-    scenarios.write_file("table", "layer,joins,allowed\nroad,rail,no\n")
-    expect run_command("- --joins table", input: "{header}0,0,10,0,road\n5,-1,5,1,rail\n")
-      == CommandResult {
-        exit_code: 1,
-        stderr: "sweep: table: line 1: column 3, \"allowed\", isn't one of layer,joins,note\n",
-      }
+    joins = "layer,joins,allowed\nroad,rail,no\n"
+    expect run_sweep("{header}0,0,10,0,road\n5,-1,5,1,rail\n", joins) == CommandResult {
+      exit_code: 1,
+      stderr: "sweep: table: line 1: column 3, \"allowed\", isn't one of layer,joins,note\n",
+    }
   })
 }
 
@@ -770,7 +777,7 @@ test "an option that's given twice is refused, even with the same value" with sc
       ("--bridge", "--bridge=1 --drop-specks 1 --bridge 2"),
       ("--drop-specks", "--drop-specks 0 --drop-specks 0"),
     ] {
-      expect run_town(options, "0,0,10,0,road\n2,-1,2,1,road\n")
+      expect run_sweep("{header}0,0,10,0,road\n2,-1,2,1,road\n", town, options)
         == CommandResult { exit_code: 2, stderr: "sweep: {name} was given twice (see --help)\n" }
     }
   })
@@ -786,7 +793,7 @@ test "with a wide D, the first end is bridged to every loose segment" with scena
       50,50,60,55,road
       100,50,110,55,road
       """
-    expect run_town("--bridge 4000", rows) == CommandResult {
+    expect run_sweep(header + rows, town, "--bridge 4000") == CommandResult {
       stdout: """
         \{"pieces":[
         \{"segment":1,"layer":"road","from":["0","0"],"to":["10","5"],"from_junction":1,"to_junction":3},
@@ -850,7 +857,7 @@ test "a gap beside a hub is blocked for each of the hub's roads, from both sides
       0,0,923880,-382683,rail
       1,0,1000000,0,road
       """
-    expect run_town("--bridge 1", rows) == CommandResult {
+    expect run_sweep(header + rows, town, "--bridge 1") == CommandResult {
       stdout: """
         \{"pieces":[
         \{"segment":1,"layer":"road","from":["0","0"],"to":["923880","382683"],"from_junction":2},
