@@ -1,18 +1,19 @@
-// These tests run the real main on a simulated machine.
+// These tests run the real main on a simulated machine, with no option but --joins. Those in
+// command/ share their helpers, and cover each of the other options and all that's refused.
 import json
 import server/scenarios { CommandResult, run_command, start_command }
 
-const header = "x1,y1,x2,y2,layer\n"
-const cross = "x1,y1,x2,y2,layer\n0,0,3,0,road\n2,1,1,-1,path\n"
+pub const header = "x1,y1,x2,y2,layer\n"
+pub const cross = "x1,y1,x2,y2,layer\n0,0,3,0,road\n2,1,1,-1,path\n"
 
 // The tables that most tests use.
-const roads = "layer,joins\nroad,road"
+pub const roads = "layer,joins\nroad,road"
 const roads_and_rails = "layer,joins\nroad,road\nrail,rail"
-const roads_and_paths = "layer,joins\nroad,road\nroad,path\n"
-const town = "layer,joins\nroad,road\nroad,path\nrail,rail\n"
+pub const roads_and_paths = "layer,joins\nroad,road\nroad,path\n"
+pub const town = "layer,joins\nroad,road\nroad,path\nrail,rail\n"
 
 // The machine starts with a drawing in the file "cross", and a table in "joins".
-fn with_tool(scene: fn()) {
+pub fn with_tool(scene: fn()) {
   scenarios.run(
     main,
     autostart: false,
@@ -22,7 +23,7 @@ fn with_tool(scene: fn()) {
 }
 
 // Runs the command with the drawing on standard input, and the table in a file named "table".
-fn run_sweep(drawing: Str, joins: Str, options: Str = "") -> CommandResult {
+pub fn run_sweep(drawing: Str, joins: Str, options: Str = "") -> CommandResult {
   scenarios.write_file("table", joins)
   run_command("- --joins table {options}", input: drawing)
 }
@@ -74,34 +75,6 @@ test "an empty drawing is an empty network" with scenarios {
   with_tool(() => {
     output = run_sweep(header, roads_and_paths).stdout
     expect json.parse(output).at("pieces").items().count() == 0
-  })
-}
-
-test "bad input prints no network, and says where it's wrong" with scenarios {
-  with_tool(() => {
-    expect run_sweep("{header}1,1,1,1,road\n", roads_and_paths) == CommandResult {
-      exit_code: 1,
-      stderr: "sweep: standard input: line 2: both ends are the same point\n",
-    }
-
-    expect run_command("cross --joins cross") == CommandResult {
-      exit_code: 1,
-      stderr: "sweep: cross: line 1: expected a header with the columns layer,joins, once each; "
-        + "column 1, \"x1\", isn't one of layer,joins,note\n",
-    }
-
-    scenarios.write_file("latin", [u8(0xe9)])
-    expect run_command("latin --joins joins")
-      == CommandResult { exit_code: 1, stderr: "sweep: latin: the text isn't UTF-8\n" }
-  })
-}
-
-test "a missing file or option exits with 2" with scenarios {
-  with_tool(() => {
-    expect run_command("x --joins joins")
-      == CommandResult { exit_code: 2, stderr: "sweep: \"x\": no such file or folder\n" }
-    expect run_command("cross").exit_code == 2
-    expect run_command("--help").stdout.contains("usage")
   })
 }
 
@@ -400,17 +373,6 @@ test "a bridge is exact on a segment that spans the 64-bit range" with scenarios
   })
 }
 
-test "D has to be a whole number from 0 to the largest of 64 bits" with scenarios {
-  with_tool(() => {
-    for reach in ["2.5", "-1", "9223372036854775808", "1e3", "0x10", "ten", ""] {
-      refused = run_sweep("{header}0,0,10,0,road", roads, "--bridge {reach}")
-      expect refused.exit_code == 2 and refused.stdout == "" and refused.stderr.contains("bridge")
-    }
-
-    expect run_sweep("{header}0,0,10,0,road", roads, "--bridge 9223372036854775807").exit_code == 0
-  })
-}
-
 test "an empty drawing has no parts" with scenarios {
   with_tool(() => {
     expect run_sweep(header, "layer,joins\n", "--bridge 1").stderr
@@ -627,16 +589,6 @@ test "the largest L is compared exactly" with scenarios {
   })
 }
 
-test "L has to be a whole number from 0 to the largest of 64 bits" with scenarios {
-  with_tool(() => {
-    for limit in ["1.5", "-1", "9223372036854775808", "1e3", "0x10", "ten", ""] {
-      refused = run_sweep("{header}0,0,1,0,road", town, "--drop-specks {limit}")
-      expect refused.exit_code == 2 and refused.stdout == ""
-      expect refused.stderr.contains("drop-specks")
-    }
-  })
-}
-
 test "a dropped speck's forbidden meeting is still reported" with scenarios {
   with_tool(() => {
     rows = """
@@ -692,32 +644,6 @@ test "a blocked bridge still names the specks that it links or is blocked by" wi
   })
 }
 
-test "ditto marks are refused, and don't swallow the rows between them" with scenarios {
-  with_tool(() => {
-    drawing = """
-      x1,y1,x2,y2,layer,note
-      0,0,10,0,road,new
-      2,-1,2,1,road,"
-      4,-1,4,1,road,
-      6,-1,6,1,rail,"
-
-      """
-    expect run_sweep(drawing, roads_and_paths) == CommandResult {
-      exit_code: 1,
-      stderr: "sweep: standard input: line 3: a quote isn't closed on its line\n",
-    }
-  })
-}
-
-test "a table's cell can't hold a line break" with scenarios {
-  with_tool(() => {
-    expect run_sweep(cross, "layer,joins\nroad,road\n\n\",path\n\",rail\n") == CommandResult {
-      exit_code: 1,
-      stderr: "sweep: table: line 4: a quote isn't closed on its line\n",
-    }
-  })
-}
-
 test "quoted cells on one line are read" with scenarios {
   with_tool(() => {
     joins = "Note,joins,layer\r\n\"at grade, only\",road,road\r\n,rail,rail\r\n"
@@ -754,31 +680,6 @@ test "quoted cells on one line are read" with scenarios {
 
         """,
       stderr: "4 segments, 8 pieces, 2 junctions, 3 meetings, 1 forbidden\n",
-    }
-  })
-}
-
-test "a table that says no is refused, and doesn't allow the join" with scenarios {
-  with_tool(() => {
-    joins = "layer,joins,allowed\nroad,rail,no\n"
-    expect run_sweep("{header}0,0,10,0,road\n5,-1,5,1,rail\n", joins) == CommandResult {
-      exit_code: 1,
-      stderr: "sweep: table: line 1: column 3, \"allowed\", isn't one of layer,joins,note\n",
-    }
-  })
-}
-
-test "an option that's given twice is refused, even with the same value" with scenarios {
-  with_tool(() => {
-    for (name, options) in [
-      ("--joins", "--joins joins"),
-      ("--joins", "--joins=table"),
-      ("--bridge", "--bridge 2 --bridge 2"),
-      ("--bridge", "--bridge=1 --drop-specks 1 --bridge 2"),
-      ("--drop-specks", "--drop-specks 0 --drop-specks 0"),
-    ] {
-      expect run_sweep("{header}0,0,10,0,road\n2,-1,2,1,road\n", town, options)
-        == CommandResult { exit_code: 2, stderr: "sweep: {name} was given twice (see --help)\n" }
     }
   })
 }
