@@ -8,9 +8,12 @@ import ./network { Stroke }
 
 pub data Problem { line: Int, message: Text }
 
+const drawing_columns: List<Text> = ["x1", "y1", "x2", "y2", "layer"]
+const table_columns: List<Text> = ["layer", "joins"]
+
 pub fn read_drawing(text: Str) -> List<Stroke> {
   var strokes = List<Stroke>()
-  each_row(text, ["x1", "y1", "x2", "y2", "layer"], :anything, row => {
+  each_row(text, drawing_header_faults, row => {
     start = GridPoint { x: coordinate(row, "x1"), y: coordinate(row, "y1") }
     end = GridPoint { x: coordinate(row, "x2"), y: coordinate(row, "y2") }
     if start == end {
@@ -25,54 +28,59 @@ pub fn read_drawing(text: Str) -> List<Stroke> {
 
 pub fn read_joins(text: Str) -> JoinTable {
   var rules = JoinTable()
-  each_row(text, ["layer", "joins"], :only_notes, row => {
+  each_row(text, table_header_faults, row => {
     rules.allow(cell(row, "layer"), cell(row, "joins"))
   })
 
   rules
 }
 
-// What a file may have beside the columns that are read.
-type OtherColumns = anything | only_notes
+// The drawing may have any other columns.
+fn drawing_header_faults(headings: [Text]) -> List<Text> {
+  missing_or_repeated(headings, drawing_columns)
+}
+
+// The table may only add notes, since any other column might be meant to forbid its row's join.
+fn table_header_faults(headings: [Text]) -> List<Text> {
+  missing_or_repeated(headings, table_columns) + first_unknown(headings, table_columns + ["note"])
+}
+
+// Returns a fault unless each column is there once. Without this, a file with one row and no
+// header could pass as an empty one.
+fn missing_or_repeated(headings: [Text], columns: [Text]) -> List<Text> {
+  names = headings.map(column_name)
+  if columns.all(column => names.count(name => name == column) == 1) { return [] }
+  ["expected a header with the columns {columns.join(",")}, once each"]
+}
+
+// Returns a fault for the first column that isn't allowed, if there is one.
+fn first_unknown(headings: [Text], allowed: [Text]) -> List<Text> {
+  at = headings.find_where(each => not allowed.has(column_name(each))) else return []
+  heading = unicode.trim(headings[at])
+  shown = if heading.is_blank() { "with no name" } else { "\"{heading}\"" }
+  ["column {at + 1}, {shown}, isn't one of {allowed.join(",")}"]
+}
+
+fn column_name(heading: Str) -> Text { unicode.trim(heading).lower_ascii() }
 
 // A row's cells, and the header's name for each.
 data Row { line: Int, names: [Text], cells: [Text] }
 
 // csv.named_reader won't do here, as it refuses a repeated name even in columns that aren't read.
-fn each_row(text: Str, columns: [Str], others: OtherColumns, handle: fn(Row) fails Problem) {
+fn each_row(text: Str, header_faults: fn([Text]) -> List<Text>, handle: fn(Row) fails Problem) {
   var reader = RowReader(text)
-  names = read_header(edit reader, columns, others)
+  headings: List<Text> = if reader.next() { reader.cells() } else { [] }
+  faults = header_faults(headings)
+  if not faults.is_empty() { fail reader.problem(faults.join("; ")) }
+
+  names = headings.map(column_name)
   while reader.next() {
     if reader.cells().size != names.size {
-      fail Problem { line: reader.line, message: "{csv.ErrorKind.wrong_cell_count.message()}" }
+      fail reader.problem("{csv.ErrorKind.wrong_cell_count.message()}")
     }
 
-    handle(Row { line: reader.line, names, cells: reader.cells() })
+    handle(Row { line: reader.row_line, names, cells: reader.cells() })
   }
-}
-
-// The columns are checked here, or a table with one row and no header would pass as an empty one.
-fn read_header(edit reader: RowReader, columns: [Str], others: OtherColumns) -> List<Text> {
-  has_header = reader.next()
-  names = reader.cells().map(name => unicode.trim(name).lower_ascii())
-  var faults = List<Text>()
-  if not has_header or columns.any(column => names.count(name => name == column) != 1) {
-    faults.push("expected a header with the columns {columns.join(",")}, once each")
-  }
-
-  if has_header
-      and others is :only_notes
-      and names.find_where(name => name != "note" and not columns.has(name)) is some(at) {
-    heading = unicode.trim(reader.cells()[at])
-    shown = if heading.is_blank() { "with no name" } else { "\"{heading}\"" }
-    faults.push("column {at + 1}, {shown}, isn't one of {columns.join(",")},note")
-  }
-
-  if not faults.is_empty() {
-    fail Problem { line: reader.line, message: faults.join("; ") }
-  }
-
-  names
 }
 
 // Reads each line as a row of its own, so that a stray quote can't take in the lines after it.
@@ -80,7 +88,11 @@ type RowReader {
   lines: List<Str>,
   parser: csv.LineReader,
   lines_read: Size = 0,
-  line: Int = 1,  // the number of the latest row's line
+
+  // The number of the latest line that wasn't empty, which is the one that a message names. It's
+  // only behind `lines_read` once the text has run out, so that a header which never came isn't
+  // blamed on the empty lines at the end.
+  row_line: Int = 1,
 }
 
 fn RowReader.new(text: Str) -> RowReader {
@@ -91,6 +103,8 @@ fn RowReader.new(text: Str) -> RowReader {
 
 fn RowReader.cells(self) -> [Text] { @parser.row }
 
+fn RowReader.problem(self, message: Str) -> Problem { Problem { line: @row_line, message } }
+
 // Moves on to the next row that isn't blank, or returns false if there's none.
 fn RowReader.next(edit self) -> Bool {
   while @lines.get(@lines_read) is some(text) {
@@ -98,17 +112,14 @@ fn RowReader.next(edit self) -> Bool {
     parsed = @parser.add_line(text)
     if parsed is :need_input and not @parser.is_mid_row() { continue }  // The line is empty.
 
-    @line = @lines_read
+    @row_line = @lines_read
     match parsed {
       :row => {}
-      :need_input => fail Problem { line: @line, message: "a quote isn't closed on its line" }
-      :invalid(kind) => fail Problem { line: @line, message: "{kind.message()}" }
+      :need_input => fail @problem("a quote isn't closed on its line")
+      :invalid(kind) => fail @problem("{kind.message()}")
     }
 
-    if @cells().any(each => each.has('\r')) {
-      fail Problem { line: @line, message: "a cell holds a carriage return" }
-    }
-
+    if @cells().any(each => each.has('\r')) { fail @problem("a cell holds a carriage return") }
     if not (@cells() is [only] and only.is_blank()) { return true }
   }
 

@@ -150,6 +150,12 @@ test "a missing header is refused" {
   }
 }
 
+test "a file of only blank lines is refused at the last that isn't empty, or else at the first" {
+  expect problem_with("\n \n\"\"\n\n").starts_with("3: expected a header")
+  expect problem_with("\n\n\n").starts_with("1: expected a header")
+  expect problem_with_table(" \n") == "1: expected a header with the columns layer,joins, once each"
+}
+
 test "a bad header is refused with its own line and reason" {
   expect problem_with("x1,y1,x2,y2,layer,6\" pipe\n") == "1: an unquoted cell contains a quote"
   expect problem_with("x1,y1,x2,y2,layer\r0,0,1,1,a\r") == "1: a CR isn't followed by an LF"

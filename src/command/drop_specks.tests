@@ -1,7 +1,7 @@
 // Runs with --drop-specks, first alone and then with --bridge. refusals.tests has the values of L
 // that are refused.
 import server/scenarios { CommandResult }
-import ../main { header, run_sweep, town, with_tool }
+import ../main { header, roads_and_rails, run_sweep, town, with_tool }
 
 test "specks are listed last, and the other segments keep their numbers" with scenarios {
   with_tool(() => {
@@ -211,6 +211,46 @@ test "the bridges are made and numbered before the specks are dropped" with scen
   })
 }
 
+test "a speck that lies in a gap can close one that is wider than D" with scenarios {
+  with_tool(() => {
+    rows = """
+      0,0,10,0,road
+      14,0,24,0,road
+      12,0,12,1,road
+      """
+    expect run_sweep(header + rows, roads_and_rails, "--bridge 2 --drop-specks 2")
+      == CommandResult {
+        stdout: """
+          \{"pieces":[
+          \{"segment":1,"layer":"road","from":["0","0"],"to":["10","0"],"to_junction":1},
+          \{"segment":2,"layer":"road","from":["14","0"],"to":["24","0"],"from_junction":3},
+          \{"segment":3,"layer":"road","from":["12","0"],"to":["12","1"],"from_junction":2},
+          \{"segment":4,"layer":"road","from":["10","0"],"to":["12","0"],"from_junction":1,"to_junction":2},
+          \{"segment":5,"layer":"road","from":["14","0"],"to":["12","0"],"from_junction":3,"to_junction":2}
+          ],"junctions":[
+          \{"id":1,"at":["10","0"],"segments":[1,4]},
+          \{"id":2,"at":["12","0"],"segments":[3,4,5]},
+          \{"id":3,"at":["14","0"],"segments":[2,5]}
+          ],"meetings":[
+          \{"kind":"shared_end","at":["10","0"],"segments":[1,4]},
+          \{"kind":"shared_end","at":["12","0"],"segments":[3,4,5]},
+          \{"kind":"shared_end","at":["14","0"],"segments":[2,5]}
+          ],"forbidden":[
+          ],"bridges":[
+          \{"segment":4,"layer":"road","from":["10","0"],"to":["12","0"],"links":[1,3]},
+          \{"segment":5,"layer":"road","from":["14","0"],"to":["12","0"],"links":[2,3]}
+          ],"blocked":[
+          ],"parts":[
+          \{"segments":[1,2,3,4,5]}
+          ],"dropped":[
+          ]}
+
+          """,
+        stderr: "5 segments, 5 pieces, 3 junctions, 3 meetings, 0 forbidden, 2 bridges, 0 blocked, 1 part, 0 dropped\n",
+      }
+  })
+}
+
 test "a drawing of only specks has no parts" with scenarios {
   with_tool(() => {
     rows = """
@@ -234,6 +274,43 @@ test "a drawing of only specks has no parts" with scenarios {
         """,
       stderr: "0 segments, 0 pieces, 0 junctions, 0 meetings, 0 forbidden, 0 bridges, 0 blocked, 0 parts, 2 dropped\n",
     }
+  })
+}
+
+test "a speck can keep a gap open, and then be dropped" with scenarios {
+  with_tool(() => {
+    rows = """
+      0,0,10,0,road
+      14,0,24,0,road
+      12,-1,12,1,rail
+      5,-1,5,1,rail
+      """
+    expect run_sweep(header + rows, roads_and_rails, "--bridge 4 --drop-specks 2")
+      == CommandResult {
+        stdout: """
+          \{"pieces":[
+          \{"segment":1,"layer":"road","from":["0","0"],"to":["10","0"]},
+          \{"segment":2,"layer":"road","from":["14","0"],"to":["24","0"]}
+          ],"junctions":[
+          ],"meetings":[
+          \{"kind":"crossing","at":["5","0"],"segments":[1,4]}
+          ],"forbidden":[
+          \{"kind":"crossing","at":["5","0"],"segments":[1,4],"layers":[["rail","road"]]}
+          ],"bridges":[
+          ],"blocked":[
+          \{"layer":"road","from":["10","0"],"to":["14","0"],"links":[1,2],"by":[3]},
+          \{"layer":"road","from":["14","0"],"to":["10","0"],"links":[2,1],"by":[3]}
+          ],"parts":[
+          \{"segments":[1]},
+          \{"segments":[2]}
+          ],"dropped":[
+          \{"segment":3,"layer":"rail","from":["12","-1"],"to":["12","1"]},
+          \{"segment":4,"layer":"rail","from":["5","-1"],"to":["5","1"]}
+          ]}
+
+          """,
+        stderr: "2 segments, 2 pieces, 0 junctions, 1 meeting, 1 forbidden, 0 bridges, 2 blocked, 2 parts, 2 dropped\n",
+      }
   })
 }
 

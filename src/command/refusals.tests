@@ -1,7 +1,9 @@
 // All that the command refuses: first command lines, and then files. src/input.tests has many more
 // mistakes in a file.
 import server/scenarios { CommandResult, run_command }
-import ../main { cross, header, roads, roads_and_paths, run_sweep, town, with_tool }
+import ../main {
+  cross, header, roads, roads_and_paths, roads_and_rails, run_sweep, town, with_tool,
+}
 
 test "a missing file or option exits with 2" with scenarios {
   with_tool(() => {
@@ -64,6 +66,16 @@ test "bad input prints no network, and says where it's wrong" with scenarios {
     scenarios.write_file("latin", [u8(0xe9)])
     expect run_command("latin --joins joins")
       == CommandResult { exit_code: 1, stderr: "sweep: latin: the text isn't UTF-8\n" }
+  })
+}
+
+test "a dot is refused even with --drop-specks, and before a later mistake" with scenarios {
+  with_tool(() => {
+    drawing = "{header}0,0,10,0,road\n\n5,5,5,5,road\n1.5,0,2,2,road\n"
+    expect run_sweep(drawing, roads_and_rails, "--drop-specks 3") == CommandResult {
+      exit_code: 1,
+      stderr: "sweep: standard input: line 4: both ends are the same point\n",
+    }
   })
 }
 
