@@ -1,7 +1,8 @@
 // Closes the small gaps in a drawing with new segments, called bridges. NOTES.md has the rules.
 import ./box_tree { Bounds, BoxTree }
 import ./geometry { Distance, GridPoint, Point, Segment, share_a_point }
-import ./joins { JoinTable, together }
+import ./joins { JoinTable }
+import ./list_terms { together }
 import ./nearby { KnownJoins, Search, are_connected }
 import ./network { Network, Stroke, segments_in }
 import ./parts

@@ -1,6 +1,10 @@
 // How long a segment is, how far a grid point is from it, and where a bridge from there would land.
 part of geometry
 
+// How far a segment goes to the right, and upward, from its start to its end.
+spec fn Segment.across(self) -> Int { @end.x - @start.x }
+spec fn Segment.up(self) -> Int { @end.y - @start.y }
+
 // The fraction `share / total` of the way from a segment's start to its end.
 pub spec data Fraction { share: Int, total: Int }
 

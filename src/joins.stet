@@ -1,4 +1,6 @@
 // The table of which layers may join, and what it says about segments that meet.
+import ./list_terms { are_disjoint, is_ascending, together }
+
 part proofs/joins
 
 // A pair of layers may join only if the table lists it, even if they're the same layer.
@@ -113,18 +115,6 @@ pub fn JoinTable.groups(self, layers: [Text]) -> List<List<Size>> {
   }
 
   groups
-}
-
-pub spec fn together(groups: [List<Size>], i: Int, j: Int) -> Bool {
-  any group in groups { group.has(i) and group.has(j) }
-}
-
-pub spec fn are_disjoint(groups: [List<Size>]) -> Bool {
-  every j in 0..groups.size, i in 0..j, at in groups[i] { not groups[j].has(at) }
-}
-
-pub spec fn is_ascending(items: [Size]) -> Bool {
-  every j in 0..items.size, i in 0..j { items[i] < items[j] }
 }
 
 // However the group's layers are divided in two, a layer on one side may join one on the other.

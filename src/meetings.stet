@@ -2,7 +2,7 @@
 import ./geometry {
   Point, Segment, angle_between, are_collinear, coincide, order_against, precedes,
 }
-import ./joins { is_ascending }
+import ./list_terms { is_ascending }
 import ./sweep { Contact, Role, Stop, are_contacts, arrives_at, role_at }
 
 part meeting_terms, proofs/meetings, proofs/lines, proofs/overlaps

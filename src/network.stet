@@ -1,7 +1,8 @@
 // Builds the network from the sweep's stops: its junctions, its pieces and its forbidden meetings.
 import ./chain { Chain }
 import ./geometry { Point, Segment, angle_between, coincide, precedes }
-import ./joins { JoinTable, is_ascending }
+import ./joins { JoinTable }
+import ./list_terms { are_disjoint, is_ascending, together }
 import ./meetings { Meeting }
 import ./sweep { Contact, Role, Stop, Sweep, are_contacts, role_at }
 

@@ -1,6 +1,6 @@
 // Divides a network into its parts, which are the largest sets of segments that junctions connect.
 import graph
-import ./joins { are_disjoint, is_ascending }
+import ./list_terms { are_disjoint, is_ascending }
 import ./network { Junction }
 
 // No junction has both a segment that's on this side and one that isn't.

@@ -3,7 +3,8 @@
 // The network is only read. It keeps a speck's meetings, so that no forbidden one goes unreported.
 import ./bridges
 import ./geometry { Point, is_short }
-import ./joins { JoinTable, is_ascending, together }
+import ./joins { JoinTable }
+import ./list_terms { is_ascending, together }
 import ./nearby
 import ./network { Junction, Network, Stroke }
 import ./parts

@@ -33,14 +33,14 @@ spec fn are_groups(groups: [List<Size>], stop: Stop, strokes: [Stroke], rules: J
 
   if any contact in stop.contacts { contact.segment >= strokes.size } { return false }
   layers = stop.contacts.map(contact => strokes[contact.segment].layer)
-  joins.are_disjoint(groups)
+  are_disjoint(groups)
     and (every group in groups {
       is_ascending(group)
         and rules.all_have_partners(layers, group)
         and rules.is_one_piece(layers, group)
     })
     and every i in 0..layers.size, j in 0..layers.size {
-      if i != j and rules.may_join(layers[i], layers[j]) { joins.together(groups, i, j) }
+      if i != j and rules.may_join(layers[i], layers[j]) { together(groups, i, j) }
     }
 }
 
@@ -156,7 +156,7 @@ proof fn group_is_added(
     are_true(junctions + [added], strokes, rules)
 
   members_are_free(groups, done, stop, junctions, members, strokes, rules)
-  prove is_made_of(added, groups[done], stop), joins.are_disjoint(groups)
+  prove is_made_of(added, groups[done], stop), are_disjoint(groups)
   junction_is_true(groups, done, stop, added, strokes, rules)
   prove every junction in junctions { junction.goes_before(added) }
   prove every k in done + 1..groups.size, p in groups[k] {
@@ -199,7 +199,7 @@ proof fn junction_is_true(
 
   prove every p in group, q in 0..contacts.size {
     if may_join_at(stop.at, contacts[p].segment, contacts[q].segment, strokes, rules) {
-      joins.together(groups, p, q) and group.has(q)
+      together(groups, p, q) and group.has(q)
     }
   }
 
@@ -245,7 +245,7 @@ proof fn groups_make_joins(
   contacts = stop.contacts
   prove every p in 0..contacts.size, q in 0..contacts.size {
     if may_join_at(stop.at, contacts[p].segment, contacts[q].segment, strokes, rules) {
-      joins.together(groups, p, q)
+      together(groups, p, q)
         and (pass_together(contacts[p], contacts[q])
           or are_joined(junctions, stop.at, contacts[p].segment, contacts[q].segment))
     }

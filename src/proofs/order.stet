@@ -91,9 +91,6 @@ pub proof fn slopes_are_ordered(a: Segment, b: Segment, c: Segment) {
   }
 }
 
-spec fn Segment.across(self) -> Int { @end.x - @start.x }
-spec fn Segment.up(self) -> Int { @end.y - @start.y }
-
 proof fn vertical_is_steepest(a: Segment, b: Segment) {
   require a.is_forward(), b.is_forward()
   claim if a.across() == 0 or b.across() == 0 {
