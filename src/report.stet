@@ -89,11 +89,10 @@ pub fn write<E>(found: Outcome, add: fn([u8]) fails E) {
 // Writes a whole list, from its name to its closing bracket. `add_records` supplies their JSON.
 fn write_list<E>(name: Str, add: fn([u8]) fails E, add_records: fn(fn(Str) fails E) fails E) {
   add("\"{name}\":[")
-  var is_first = true
+  var separator: Str = "\n"
   add_records(record => {
-    add(if is_first { "\n" } else { ",\n" })
-    add(record)
-    is_first = false
+    add("{separator}{record}")  // Adding these one at a time is slower on a terminal.
+    separator = ",\n"
   })
 
   add("\n]")
