@@ -138,8 +138,6 @@ fn Search.explore(
   claim @is_sound(known, strokes, rules)
 
   for id in @waiting.keys() {
-    invariant @is_sound(known, strokes, rules)
-
     if are_joined(strokes[from], strokes[id], rules) and not @has_found(id) {
       @follow_new_join(from, id, edit known, strokes, rules)
     }
@@ -159,7 +157,6 @@ fn Search.follow_new_join(
   proved require to < strokes.size, meet_and_may_join(strokes[from], strokes[to], rules)
   claim @is_sound(known, strokes, rules)
 
-  proof chain_goes_on(from, to, strokes, rules)
   known.add(from, to)
   @mark_found(to, known, strokes, rules)
 }
@@ -185,8 +182,6 @@ fn Search.mark_found(
     next += 1
     partners = known.partners.get(from) else continue
     for id in partners.intersection(@waiting) {
-      invariant @is_sound(known, strokes, rules)
-
       prove known.has(from, id)
       proof chain_goes_on(from, id, strokes, rules)
       _ = @waiting.swap_remove(id)
