@@ -3,7 +3,8 @@
 This command turns a drafter's loose line segments into a connected network. It finds every
 crossing, touch and shared stretch among them, and splits them there at exact fractional points,
 wherever their layers may join. Where layers that may not join meet, such as a road and a rail, it
-reports a forbidden meeting. It can also bridge small gaps, and drop stray specks.
+reports a forbidden meeting. It can also bridge small gaps, and drop specks, which are short
+segments that join nothing.
 
 ## Making a network
 
@@ -57,8 +58,9 @@ end. The rail may not join the road, so neither is split there, and their crossi
 
 ### The files
 
-The table may also have any number of `note` columns, which are ignored. **A table with any other
-column is refused,** even one with no name. The drawing's other columns are all ignored.
+Beside `layer` and `joins`, the table may have any number of `note` columns, which are ignored. **A
+table with any other column is refused,** even one with no name. The drawing may have any columns
+beside the five above, and they're all ignored.
 
 **Each row has to be on one line.** In either file, a cell that holds a line feed or a carriage
 return is a mistake, even in the header or an ignored column. So is a lone `"` for a ditto mark,
